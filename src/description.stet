@@ -1,0 +1,124 @@
+// Reads the text in which a teacher describes an engine. README.md gives the format.
+import ./angles { Degrees, TurnAngle, within_turn }
+import ./engine { Amount, Cylinder, Engine, Number, Row, can_turn }
+
+// `line` is none if the mistake is in the description as a whole.
+pub data Mistake { line: Int?, message: Text }
+
+// A mistake whose line the caller knows.
+data BadLine { message: Text }
+
+// What the lines so far have said.
+data Draft {
+  name: Text = "Engine",
+  stroke: Amount? = none,
+  piston_mass: Amount = 500,
+  rpm: Amount = 3000,
+  row_spacing: Amount = 100,
+  cylinders: List<Cylinder> = [],
+  cylinder_lines: List<Int> = [],
+  keywords: Set<Text> = Set(),
+}
+
+pub fn parse(text: Str) -> Engine {
+  var draft = Draft {}
+  for index, line in text.trim_prefix("\u{feff}").lines() {
+    (content, _) = line.cut('#')
+    draft.read_line(content.trim(), index + 1) catch bad {
+      fail Mistake { line: index + 1, message: bad.message }
+    }
+  }
+
+  draft.finish()
+}
+
+fn Draft.read_line(edit self, content: Str, line: Int) {
+  keyword = content.words().first() else return
+  value = content.trim_prefix(keyword).trim()
+  if keyword != "cylinder" and @keywords.has(keyword) { fail given_twice(keyword) }
+  @keywords.add(keyword)
+
+  match keyword {
+    "name" => @name = value
+    "stroke" => @stroke = parse_amount(keyword, value)
+    "piston" => @piston_mass = parse_amount(keyword, value)
+    "rpm" => @rpm = parse_amount(keyword, value)
+    "spacing" => @row_spacing = parse_amount(keyword, value)
+    "cylinder" => {
+      @cylinders.push(parse_cylinder(value, @cylinders.size + 1))
+      @cylinder_lines.push(line)
+    }
+    else => fail unknown(keyword, "name, stroke, piston, rpm, spacing or cylinder")
+  }
+}
+
+fn Draft.finish(self) -> Engine {
+  stroke = @stroke else fail Mistake { line: none, message: "the stroke is missing" }
+  if @cylinders.is_empty() {
+    fail Mistake { line: none, message: "there are no cylinders" }
+  }
+
+  if @cylinders.find_where(cylinder => not can_turn(cylinder.rod, stroke)) is some(index) {
+    message = "the rod has to be longer than half the stroke, or the crank can't turn"
+    fail Mistake { line: @cylinder_lines[index], message }
+  }
+
+  Engine {
+    name: @name,
+    stroke,
+    piston_mass: @piston_mass,
+    rpm: @rpm,
+    row_spacing: @row_spacing,
+    cylinders: @cylinders,
+  }
+}
+
+// Reads fields such as "angle=45 crank=90 rod=150 row=2".
+fn parse_cylinder(text: Str, default_row: Row) -> Cylinder {
+  var fields = Map<Text, Text>()
+  for word in text.words() {
+    (key, some(value)) = word.cut('=') else fail unknown(word, "a field such as rod=150")
+    if key is not "angle" | "crank" | "rod" | "row" {
+      fail unknown(key, "angle, crank, rod or row")
+    }
+
+    if fields.has(key) { fail given_twice(key) }
+    fields[key] = value
+  }
+
+  Cylinder {
+    angle: parse_direction("angle", required(fields, "angle")),
+    crank: parse_direction("crank", required(fields, "crank")),
+    rod: parse_amount("rod", required(fields, "rod")),
+    row: if fields.get("row") is some(row) { parse_row(row) } else { default_row },
+  }
+}
+
+fn required(fields: Map<Text, Text>, key: Str) -> Text {
+  fields.get(key) else fail BadLine { message: "the cylinder's {key} is missing" }
+}
+
+fn parse_direction(name: Str, text: Str) -> TurnAngle {
+  degrees = Degrees.read(text) else fail invalid(name, "degrees, with at most three decimals")
+  within_turn(degrees.units)
+}
+
+fn parse_amount(name: Str, text: Str) -> Amount {
+  if Number.read(text) is some(number) and number > 0 { return number }
+  fail invalid(name, "a number above 0, with at most three decimals")
+}
+
+fn parse_row(text: Str) -> Row {
+  if text.to_int() is some(row) and row >= 1 { return row }
+  fail invalid("row", "a whole number from 1 up")
+}
+
+fn given_twice(name: Str) -> BadLine { BadLine { message: "{name} is given twice" } }
+
+fn invalid(name: Str, expected: Str) -> BadLine {
+  BadLine { message: "{name} has to be {expected}" }
+}
+
+fn unknown(word: Str, expected: Str) -> BadLine {
+  BadLine { message: "expected {expected}, but found \"{word}\"" }
+}

@@ -1,0 +1,68 @@
+import ./angles { degree }
+
+const twin = """
+  name  A twin   # with a comment
+  stroke 80.5
+
+  cylinder angle=-22.5 crank=0 rod=150
+  cylinder rod=160 row=1 crank=450 angle=22.5
+  """
+
+fn mistake_in(text: Str) -> Text {
+  _ = parse(text) catch mistake { return "{mistake.line else 0}: {mistake.message}" }
+  "no mistake"
+}
+
+test "reads an engine, and fills in what's left out" {
+  expect parse(twin) == Engine {
+    name: "A twin",
+    stroke: 80.5,
+    piston_mass: 500,
+    rpm: 3000,
+    row_spacing: 100,
+    cylinders: [
+      Cylinder { angle: 337_500, crank: 0, rod: 150, row: 1 },
+      Cylinder { angle: 22_500, crank: 90 * degree, rod: 160, row: 1 },
+    ],
+  }
+}
+
+test "reads the settings, and gives a cylinder a row of its own by default" {
+  engine = parse("{twin}\npiston 320\nrpm 6000\nspacing 90\ncylinder angle=0 crank=0 rod=150")
+  expect engine.piston_mass == 320 and engine.rpm == 6000 and engine.row_spacing == 90
+  expect engine.cylinders[2].row == 3
+}
+
+test "reads a file that was saved on Windows" {
+  expect parse("\u{feff}" + twin.replace("\n", "\r\n")) == parse(twin)
+}
+
+test "a rod has to be longer than half the stroke, wherever the stroke is given" {
+  expect mistake_in("cylinder angle=0 crank=0 rod=40\nstroke 80")
+    == "1: the rod has to be longer than half the stroke, or the crank can't turn"
+  expect mistake_in("cylinder angle=0 crank=0 rod=40.001\nstroke 80") == "no mistake"
+}
+
+test "says what's wrong, and where" {
+  expect mistake_in("") == "0: the stroke is missing"
+  expect mistake_in("stroke 80") == "0: there are no cylinders"
+  expect mistake_in("stroke 80\nstroke 90") == "2: stroke is given twice"
+  expect mistake_in("\nbore 80").starts_with("2: expected name, stroke, ")
+  expect mistake_in("cylinder angle=0 crank=0") == "1: the cylinder's rod is missing"
+  expect mistake_in("cylinder rod=1 rod=2") == "1: rod is given twice"
+  expect mistake_in("cylinder 0") == "1: expected a field such as rod=150, but found \"0\""
+  expect mistake_in("cylinder pin=0") == "1: expected angle, crank, rod or row, but found \"pin\""
+  expect mistake_in("cylinder angle=up")
+    == "1: angle has to be degrees, with at most three decimals"
+  expect mistake_in("cylinder angle=0 crank=0 rod=9 row=0")
+    == "1: row has to be a whole number from 1 up"
+  expect mistake_in("rpm {each("", "0", "-1", "0.0001", "nan", "1e99", "80 mm")}")
+    == "1: rpm has to be a number above 0, with at most three decimals"
+}
+
+test "a damaged description is read or refused, and never panics" (position: u16, new_byte: u8?) {
+  var bytes = copy twin.bytes
+  index = Int(position) % bytes.size
+  if new_byte is some(byte) { bytes[index] = byte } else { bytes.truncate(index) }
+  _ = mistake_in(bytes.utf8_lossy())
+}

@@ -1,0 +1,51 @@
+// An engine as it's seen from the front. Directions are clockwise from straight up, and the crank
+// turns clockwise. Time is the angle that the crank has turned since cylinder 1 was at its top.
+import ./angles { TurnAngle, turn, within_turn }
+
+// A length in millimeters, a mass in grams or a speed in turns a minute.
+pub type Amount = Number where it > 0
+pub type Number = Decimal(3)
+
+// A place along the crank, counted from the front. The two cylinders of a V share one.
+pub type Row = Int where it >= 1
+
+pub data Cylinder {
+  angle: TurnAngle,  // where the cylinder points
+  crank: TurnAngle,  // where its crank pin points, with the crank held still in any one position
+  rod: Amount,
+  row: Row,
+}
+
+pub data Engine {
+  name: Text,
+  stroke: Amount,
+  piston_mass: Amount,
+  rpm: Amount,
+  row_spacing: Amount,
+  cylinders: List<Cylinder>,
+} where cylinders.size >= 1, every cylinder in cylinders { can_turn(cylinder.rod, stroke) }
+
+// A rod that's no longer than the crank's arm, which is half the stroke, would jam the crank.
+pub fn can_turn(rod: Amount, stroke: Amount) -> Bool {
+  claim result == (2 * rod.units > stroke.units)
+
+  rod.units > stroke.units / 2
+}
+
+// Where a cylinder's crank pin points at a given time.
+pub fn Engine.pin_direction(self, cylinder: Cylinder, time: Int) -> TurnAngle {
+  first = @cylinders[0]
+  within_turn(cylinder.crank + first.angle - first.crank + within_turn(time))
+}
+
+// When a piston is at the top of its cylinder, which happens once in each turn.
+pub fn Engine.top(self, cylinder: Cylinder) -> TurnAngle {
+  // The piston is at its top just when the crank pin points straight up the cylinder.
+  claim every time: Int {
+    (@pin_direction(cylinder, time) == cylinder.angle) == (time.floor_mod(turn) == result)
+  }
+
+  within_turn(cylinder.angle - @pin_direction(cylinder, 0))
+}
+
+pub fn Engine.tops(self) -> List<TurnAngle> { @cylinders.map(cylinder => @top(cylinder)) }

@@ -1,0 +1,50 @@
+// The cutaway command. Only this module reads or writes anything.
+import cli
+import io
+import system
+import ./angles
+import ./description
+import ./engine { Engine }
+
+// Finds an engine's most even firing order, adds up its shake, and draws it running.
+data Options {
+  engine: cli.FileOrDash,  // the engine's description, or - for standard input
+}
+
+Options is cli.Cli { engine as "ENGINE" }
+
+// Why a run ended early.
+data Stop { exit_code: u8, message: Text }
+
+const bad_engine: u8 = 1
+const bad_input: u8 = 2
+const lost_output: u8 = 3
+
+fn read_engine(path: Path?) -> Engine {
+  bytes = io.reader_or_stdin(path).read_all() catch e {
+    fail Stop { exit_code: bad_input, message: "{e}" }
+  }
+
+  text = bytes.utf8() else fail Stop { exit_code: bad_engine, message: "the file isn't UTF-8 text" }
+  description.parse(text) catch mistake {
+    place = if mistake.line is some(line) { "line {line}: " } else { "" }
+    fail Stop { exit_code: bad_engine, message: place + mistake.message }
+  }
+}
+
+fn run(options: Options) {
+  engine = read_engine(options.engine.path())
+  tops = engine.tops().map(top => angles.show(top)).join(" ")
+  io.with_stdout(add => add("Pistons reach the top at {tops}\n")) catch e {
+    fail Stop { exit_code: lost_output, message: "{e}" }
+  }
+}
+
+fn main() -> u8 {
+  options = cli.read<Options>("cutaway") catch e { return cli.report(e) }
+  run(options) catch stop {
+    return io.report(stop.exit_code, "cutaway: {system.unquoted_line(stop.message)}")
+  }
+
+  0
+}

@@ -1,0 +1,30 @@
+// These tests run the real main on a simulated machine.
+import server/scenarios { CommandResult, run_command }
+
+const v_twin = """
+  name V-twin
+  stroke 100
+  cylinder angle=-22.5 crank=0 rod=190 row=1
+  cylinder angle=22.5 crank=0 rod=190 row=1
+  """
+
+fn with_tool(scene: fn()) {
+  scenarios.run(main, autostart: false, files: [("twin", v_twin)], scene)
+}
+
+test "reports on an engine from a file or from standard input" with scenarios {
+  with_tool(() => {
+    expected = CommandResult { stdout: "Pistons reach the top at 0° 45°\n" }
+    expect run_command("twin") == expected
+    expect run_command("-", input: v_twin) == expected
+  })
+}
+
+test "refuses a mistake with 1, and a file that can't be read with 2" with scenarios {
+  with_tool(() => {
+    expect run_command("-", input: "stroke 1\nstroke 2")
+      == CommandResult { exit_code: 1, stderr: "cutaway: line 2: stroke is given twice\n" }
+    expect run_command("x")
+      == CommandResult { exit_code: 2, stderr: "cutaway: \"x\": no such file or folder\n" }
+  })
+}
