@@ -2,9 +2,10 @@
 import cli
 import io
 import system
-import ./angles
 import ./description
 import ./engine { Engine }
+import ./firing
+import ./report
 
 // Finds an engine's most even firing order, adds up its shake, and draws it running.
 data Options {
@@ -34,8 +35,9 @@ fn read_engine(path: Path?) -> Engine {
 
 fn run(options: Options) {
   engine = read_engine(options.engine.path())
-  tops = engine.tops().map(top => angles.show(top)).join(" ")
-  io.with_stdout(add => add("Pistons reach the top at {tops}\n")) catch e {
+  timing = firing.most_even(engine.tops())
+  sections = [report.heading(engine), report.firing_section(timing)]
+  io.with_stdout(add => add(sections.join("\n"))) catch e {
     fail Stop { exit_code: lost_output, message: "{e}" }
   }
 }

@@ -8,13 +8,23 @@ const v_twin = """
   cylinder angle=22.5 crank=0 rod=190 row=1
   """
 
+const v_twin_report = """
+  V-twin, 2 cylinders
+
+  Firing order 1-2, with gaps from 315° to 405°
+      cylinder    fires at  then waits
+             1          0°        405°
+             2        405°        315°
+
+  """
+
 fn with_tool(scene: fn()) {
   scenarios.run(main, autostart: false, files: [("twin", v_twin)], scene)
 }
 
 test "reports on an engine from a file or from standard input" with scenarios {
   with_tool(() => {
-    expected = CommandResult { stdout: "Pistons reach the top at 0° 45°\n" }
+    expected = CommandResult { stdout: v_twin_report }
     expect run_command("twin") == expected
     expect run_command("-", input: v_twin) == expected
   })
