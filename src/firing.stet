@@ -5,6 +5,8 @@
 // and hand out the two turns alternately. With an odd number, that comes out even all the way
 // around, and can't be beaten. With an even number, the alternation has to skip once, so that two
 // in a row fire on the same turn, and the best timing has that *skip* where it costs least.
+part proofs/firing
+
 import ./angles { CycleAngle, TurnAngle, cycle, turn }
 
 // When each cylinder fires, by its index.
@@ -12,14 +14,69 @@ pub type Timing = List<CycleAngle>
 
 pub data Spark { cylinder: Size, time: CycleAngle }
 
+// Whether every cylinder fires at one of its piston's two tops.
+pub spec fn is_allowed(tops: [Int], timing: [Int]) -> Bool {
+  timing.size == tops.size
+    and every at in 0..tops.size { timing[at] == tops[at] or timing[at] == tops[at] + turn }
+}
+
+// The sum of the squared gaps between sparks, including the gap from one cycle into the next.
+pub spec fn squared_gaps(sorted_times: [Int]) -> Int {
+  squared_steps(last_or(sorted_times, 0) - cycle, sorted_times)
+}
+
+pub spec fn squared_steps(start: Int, times: [Int]) -> Int {
+  last = times.last() else return 0
+  before = times[..times.size - 1]
+  squared_steps(start, before) + square(last - last_or(before, start))
+}
+
+pub spec fn last_or(times: [Int], other: Int) -> Int { times.last() else other }
+pub spec fn square(x: Int) -> Int { x * x }
+
 // Returns the most even timing for pistons that reach the top at these times.
 pub fn most_even(tops: [TurnAngle]) -> Timing {
   require tops.size >= 1
+  claim is_allowed(tops, result)
+  claim every other: Timing {
+    if is_allowed(tops, other) {
+      squared_gaps(result.sorted()) <= squared_gaps(other.sorted())
+    }
+  }
 
   lineup = line_up(tops)
   skip = if tops.size % 2 == 0 { cheapest_skip(lineup.map(cylinder => tops[cylinder])) } else { 0 }
-  var timing = List.filled<CycleAngle>(tops.size, 0)
+  timing = hand_out_turns(tops, lineup, skip)
+  prove pick(tops, lineup) == lineup.map(cylinder => tops[cylinder])
+  prove pick(timing, lineup) == lineup.map(cylinder => timing[cylinder])
+  prove is_ascending(pick(tops, lineup))
+  prove is_best_skip(pick(tops, lineup), skip)
+  prove follows_plan(pick(timing, lineup), skip)
+  prove is_permutation(timing.sorted(), timing) and is_ascending(timing.sorted())
+  prove every other: Timing {
+    if is_allowed(tops, other) {
+      squared_gaps(timing.sorted()) <= squared_gaps(other.sorted())
+    }
+  } by {
+    prove is_permutation(other.sorted(), other) and is_ascending(other.sorted())
+    beats(tops, lineup, skip, timing, timing.sorted(), other, other.sorted())
+  }
+
+  timing
+}
+
+fn hand_out_turns(tops: [TurnAngle], lineup: [Size], skip: Size) -> Timing {
+  proved require is_permutation(lineup, range_list(0, tops.size))
+  claim is_allowed(tops, result)
+  claim follows_plan(lineup.map(cylinder => result[cylinder]), skip)
+
+  var timing: Timing = tops.map(top => top)
   for place, cylinder in lineup {
+    invariant is_allowed(tops, timing)
+    invariant every done in 0..place {
+      (timing[lineup[done]] >= turn) == is_on_second_turn(done, skip)
+    }
+
     timing[cylinder] = tops[cylinder] + if is_on_second_turn(place, skip) { turn } else { 0 }
   }
 
@@ -28,6 +85,9 @@ pub fn most_even(tops: [TurnAngle]) -> Timing {
 
 // Returns the cylinders in the order in which they reach the top.
 pub fn line_up(tops: [TurnAngle]) -> List<Size> {
+  claim is_permutation(result, range_list(0, tops.size))
+  claim is_ascending(result.map(cylinder => tops[cylinder]))
+
   List.filled_by<Size>(tops.size, cylinder => cylinder).sorted_by(cylinder => tops[cylinder])
 }
 
@@ -38,9 +98,16 @@ fn is_on_second_turn(place: Size, skip: Size) -> Bool { (place % 2 == 1) != (0 <
 // Of two skips that cost the same, the better one leaves more room between its two sparks.
 fn cheapest_skip(sorted_tops: [TurnAngle]) -> Size {
   require sorted_tops.size >= 2
+  claim result < sorted_tops.size
+  claim every place in 0..sorted_tops.size {
+    cost_at(sorted_tops, result) <= cost_at(sorted_tops, place)
+  }
 
   var best: Size = 0
   for place in 1..sorted_tops.size {
+    invariant best < sorted_tops.size
+    invariant every done in 0..place { cost_at(sorted_tops, best) <= cost_at(sorted_tops, done) }
+
     cost = skip_cost(sorted_tops, place)
     best_cost = skip_cost(sorted_tops, best)
     has_more_room = step_to(sorted_tops, place) > step_to(sorted_tops, best)
@@ -52,6 +119,9 @@ fn cheapest_skip(sorted_tops: [TurnAngle]) -> Size {
 
 // Half of what a lone skip adds to the sum of the squared gaps.
 fn skip_cost(sorted_tops: [TurnAngle], place: Size) -> Int {
+  require sorted_tops.size >= 2, place < sorted_tops.size
+  claim result == cost_at(sorted_tops, place)
+
   step_to(sorted_tops, place - 1) * step_to(sorted_tops, place + 1)
 }
 
@@ -68,6 +138,11 @@ pub fn step_to(sorted_tops: [TurnAngle], place: Int) -> Int {
 
 // Returns the sparks in the order in which they happen.
 pub fn sparks(timing: [CycleAngle]) -> List<Spark> {
+  // Every cylinder has exactly one spark, at its own time.
+  claim is_permutation(result.map(spark => spark.cylinder), range_list(0, timing.size))
+  claim every spark in result { spark.time == timing[spark.cylinder] }
+  claim every at in 1..result.size { result[at - 1].time <= result[at].time }
+
   List
     .filled_by(timing.size, cylinder => Spark { cylinder, time: timing[cylinder] })
     .sorted_by(spark => spark.time)
