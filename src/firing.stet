@@ -48,17 +48,11 @@ pub fn most_even(tops: [TurnAngle]) -> Timing {
   skip = if tops.size % 2 == 0 { cheapest_skip(lineup.map(cylinder => tops[cylinder])) } else { 0 }
   timing = hand_out_turns(tops, lineup, skip)
   prove pick(tops, lineup) == lineup.map(cylinder => tops[cylinder])
-  prove pick(timing, lineup) == lineup.map(cylinder => timing[cylinder])
-  prove is_ascending(pick(tops, lineup))
-  prove is_best_skip(pick(tops, lineup), skip)
-  prove follows_plan(pick(timing, lineup), skip)
-  prove is_permutation(timing.sorted(), timing) and is_ascending(timing.sorted())
   prove every other: Timing {
     if is_allowed(tops, other) {
       squared_gaps(timing.sorted()) <= squared_gaps(other.sorted())
     }
   } by {
-    prove is_permutation(other.sorted(), other) and is_ascending(other.sorted())
     beats(tops, lineup, skip, timing, timing.sorted(), other, other.sorted())
   }
 
@@ -72,11 +66,6 @@ fn hand_out_turns(tops: [TurnAngle], lineup: [Size], skip: Size) -> Timing {
 
   var timing: Timing = tops.map(top => top)
   for place, cylinder in lineup {
-    invariant is_allowed(tops, timing)
-    invariant every done in 0..place {
-      (timing[lineup[done]] >= turn) == is_on_second_turn(done, skip)
-    }
-
     timing[cylinder] = tops[cylinder] + if is_on_second_turn(place, skip) { turn } else { 0 }
   }
 
@@ -105,9 +94,6 @@ fn cheapest_skip(sorted_tops: [TurnAngle]) -> Size {
 
   var best: Size = 0
   for place in 1..sorted_tops.size {
-    invariant best < sorted_tops.size
-    invariant every done in 0..place { cost_at(sorted_tops, best) <= cost_at(sorted_tops, done) }
-
     cost = skip_cost(sorted_tops, place)
     best_cost = skip_cost(sorted_tops, best)
     has_more_room = step_to(sorted_tops, place) > step_to(sorted_tops, best)

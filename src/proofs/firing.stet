@@ -138,8 +138,6 @@ proof fn sweep_closes(tops: [Int], times: [Int]) {
   require is_lined_up(tops, times)
   claim newer(times, times.size) == newer(times, 0) + turn
   claim older(times, times.size) == older(times, 0) + turn
-
-  turns_are_sorted(tops, times, times.size)
 }
 
 proof fn one_place_on(tops: [Int], times: [Int], place: Int) {
@@ -156,9 +154,6 @@ proof fn one_place_on(tops: [Int], times: [Int], place: Int) {
 proof fn latest_is_behind(tops: [Int], times: [Int], place: Int) {
   require is_lined_up(tops, times), 1 <= place <= times.size
   claim older(times, place) <= tops[place - 1]
-
-  turns_are_sorted(tops, times, place)
-  turns_are_sorted(tops, times, times.size)
 }
 
 proof fn state_at(tops: [Int], times: [Int], place: Int) {
@@ -168,13 +163,10 @@ proof fn state_at(tops: [Int], times: [Int], place: Int) {
   claim if not skips(times, place - 1) { older(times, place) == top_at(tops, place - 2) }
 
   if place == 0 {
-    sweep_closes(tops, times)
-    one_place_on(tops, times, times.size - 1)
-    one_place_on(tops, times, times.size - 2)
+    sweep_closes(tops, times)  // What's known at the end of the sweep holds at its start.
     latest_is_behind(tops, times, times.size - 1)
   } else {
     state_at(tops, times, place - 1)
-    one_place_on(tops, times, place - 1)
   }
 }
 
@@ -263,7 +255,7 @@ proof fn plan_is_best(tops: [Int], planned: [Int], skip: Int, other: [Int]) {
   claim squared_gaps(in_order(planned)) <= squared_gaps(in_order(other))
 
   total_of(tops, planned)
-  total_of(tops, other)
+  total_of(tops, other)  // So the two only differ in their extras.
   plan_pays_once(tops, planned, skip, tops.size)
   if tops.size % 2 == 0 {
     alternates_or_pays(tops, other, cost_at(tops, skip), tops.size)
@@ -289,19 +281,10 @@ proof fn in_order_sorts(tops: [Int], times: [Int], sorted: [Int]) {
 
   turns_are_sorted(tops, times, times.size)
   turns_have_every_spark(times, times.size)
-  prove is_ascending(in_order(times))
   permutation_sorted(sorted, in_order(times), (a, b) => a < b)
 }
 
 spec fn pick(values: [Int], lineup: [Int]) -> [Int] { lineup.map(at => values.get(at) else 0) }
-
-proof fn pick_reorders(values: [Int], lineup: [Int]) {
-  require is_permutation(lineup, range_list(0, values.size))
-  claim is_permutation(pick(values, lineup), values)
-
-  permutation_map(lineup, range_list(0, values.size), at => values.get(at) else 0)
-  prove pick(values, range_list(0, values.size)) == values
-}
 
 proof fn lines_up(tops: [Int], lineup: [Int], timing: [Int], sorted: [Int]) {
   require tops.size >= 2, every top in tops { 0 <= top < turn }
@@ -310,9 +293,6 @@ proof fn lines_up(tops: [Int], lineup: [Int], timing: [Int], sorted: [Int]) {
   claim is_lined_up(pick(tops, lineup), pick(timing, lineup))
   claim sorted == in_order(pick(timing, lineup))
 
-  prove every at in lineup { 0 <= at < tops.size }
-
-  pick_reorders(timing, lineup)
   in_order_sorts(pick(tops, lineup), pick(timing, lineup), sorted)
 }
 
