@@ -10,6 +10,7 @@ import ./report
 // Finds an engine's most even firing order, adds up its shake, and draws it running.
 data Options {
   engine: cli.FileOrDash,  // the engine's description, or - for standard input
+  others: Size = 7,        // how many other firing orders to list
 }
 
 Options is cli.Cli { engine as "ENGINE" }
@@ -36,7 +37,11 @@ fn read_engine(path: Path?) -> Engine {
 fn run(options: Options) {
   engine = read_engine(options.engine.path())
   timing = firing.most_even(engine.tops())
-  sections = [report.heading(engine), report.firing_section(timing)]
+  sections = [
+    report.heading(engine),
+    report.firing_section(timing),
+    report.others_section(engine.tops(), timing, options.others),
+  ]
   io.with_stdout(add => add(sections.join("\n"))) catch e {
     fail Stop { exit_code: lost_output, message: "{e}" }
   }

@@ -16,6 +16,9 @@ const v_twin_report = """
              1          0°        405°
              2        405°        315°
 
+  This crank allows 2 ways to fire.
+    Less even:    1-2, with gaps from 45° to 675°
+
   """
 
 fn with_tool(scene: fn()) {
@@ -36,5 +39,22 @@ test "refuses a mistake with 1, and a file that can't be read with 2" with scena
       == CommandResult { exit_code: 1, stderr: "cutaway: line 2: stroke is given twice\n" }
     expect run_command("x")
       == CommandResult { exit_code: 2, stderr: "cutaway: \"x\": no such file or folder\n" }
+  })
+}
+
+const inline_four = """
+  stroke 86
+  cylinder angle=0 crank=0 rod=145
+  cylinder angle=0 crank=180 rod=145
+  cylinder angle=0 crank=180 rod=145
+  cylinder angle=0 crank=0 rod=145
+  """
+
+test "lists as many other orders as it's asked for, with the ties first" with scenarios {
+  with_tool(() => {
+    count = each(0, 1, 3, 7, 100)
+    report = run_command("- --others {count}", input: inline_four).stdout
+    expect report.count("Just as even") == min(count, 1)
+    expect report.count("Just as even") + report.count("Less even") == min(count, 7)
   })
 }

@@ -1,8 +1,9 @@
 // The text that the command prints.
 import printf
-import ./angles { CycleAngle }
+import ./angles { CycleAngle, TurnAngle }
 import ./engine { Engine }
 import ./firing
+import ./ranking
 
 pub fn heading(engine: Engine) -> Text {
   count = engine.cylinders.size.with_noun("cylinder", "cylinders")
@@ -15,6 +16,22 @@ pub fn firing_section(timing: [CycleAngle]) -> Text {
   text.add(table_row(["cylinder", "fires at", "then waits"]))
   for at, spark in firing.sparks(timing) {
     text.add(table_row(["{spark.cylinder + 1}", angles.show(spark.time), angles.show(gaps[at])]))
+  }
+
+  text
+}
+
+// Lists up to `wanted` of the timings that weren't chosen.
+pub fn others_section(tops: [TurnAngle], chosen: [CycleAngle], wanted: Size) -> Text {
+  if tops.size == 1 { return "This crank allows no other order.\n" }
+
+  count = if tops.size <= 40 { (1 << (tops.size - 1)).with_commas() } else { "2^{tops.size - 1}" }
+  var text = "This crank allows {count} ways to fire.\n"
+  others = ranking.most_even_first(tops, wanted + 1).filter(timing => timing != chosen)
+  for timing in others.first_items(wanted) {
+    is_tie = firing.unevenness(timing) == firing.unevenness(chosen)
+    verdict = if is_tie { "Just as even:" } else { "Less even:   " }
+    text.add("  {verdict} {firing.order_text(timing)}, {spacing_text(timing)}\n")
   }
 
   text
