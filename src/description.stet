@@ -1,6 +1,6 @@
 // Reads the text in which a teacher describes an engine. README.md gives the format.
 import ./angles { Degrees, TurnAngle, within_turn }
-import ./engine { Amount, Cylinder, Engine, Number, Row, can_turn }
+import ./engine { Amount, Cylinder, Engine, Number, Order, Row, can_turn }
 
 // `line` is none if the mistake is in the description as a whole.
 pub data Mistake { line: Int?, message: Text }
@@ -17,6 +17,7 @@ data Draft {
   row_spacing: Amount = 100,
   cylinders: List<Cylinder> = [],
   cylinder_lines: List<Int> = [],
+  order: (Text, Int)? = none,  // with its line, to be read once the cylinders are known
   keywords: Set<Text> = Set(),
 }
 
@@ -44,11 +45,12 @@ fn Draft.read_line(edit self, content: Str, line: Int) {
     "piston" => @piston_mass = parse_amount(keyword, value)
     "rpm" => @rpm = parse_amount(keyword, value)
     "spacing" => @row_spacing = parse_amount(keyword, value)
+    "order" => @order = (value, line)
     "cylinder" => {
       @cylinders.push(parse_cylinder(value, @cylinders.size + 1))
       @cylinder_lines.push(line)
     }
-    else => fail unknown(keyword, "name, stroke, piston, rpm, spacing or cylinder")
+    else => fail unknown(keyword, "name, stroke, piston, rpm, spacing, order or cylinder")
   }
 }
 
@@ -63,6 +65,12 @@ fn Draft.finish(self) -> Engine {
     fail Mistake { line: @cylinder_lines[index], message }
   }
 
+  var order: Order? = none
+  if @order is some((text, line)) {
+    message = "the order has to name each cylinder once, as in 1-3-4-2"
+    order = parse_order(text, @cylinders.size) else fail Mistake { line, message }
+  }
+
   Engine {
     name: @name,
     stroke,
@@ -70,7 +78,25 @@ fn Draft.finish(self) -> Engine {
     rpm: @rpm,
     row_spacing: @row_spacing,
     cylinders: @cylinders,
+    order,
   }
+}
+
+fn parse_order(text: Str, cylinder_count: Size) -> Order? {
+  var order: Order = [], named = Set<Int>()
+  for step in text.split('-') {
+    var together = List<Size>()
+    for word in step.split('+') {
+      number = try word.trim().to_int()
+      if not (1 <= number <= cylinder_count) or named.has(number) { return none }
+      named.add(number)
+      together.push(number - 1)
+    }
+
+    order.push(together)
+  }
+
+  if named.size == cylinder_count { order } else { none }
 }
 
 // Reads fields such as "angle=45 crank=90 rod=150 row=2".

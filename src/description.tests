@@ -43,6 +43,13 @@ test "a rod has to be longer than half the stroke, wherever the stroke is given"
   expect mistake_in("cylinder angle=0 crank=0 rod=40.001\nstroke 80") == "no mistake"
 }
 
+test "an order names each cylinder once" {
+  expect parse("order 2 - 1\n{twin}").order == [[1], [0]]
+  expect parse("order 1+2\n{twin}").order == [[0, 1]]
+  expect mistake_in("order {each("", "1", "1-1", "1-2-3", "0-1", "1-2-", "1 2", "1-2-1")}\n{twin}")
+    == "1: the order has to name each cylinder once, as in 1-3-4-2"
+}
+
 test "says what's wrong, and where" {
   expect mistake_in("") == "0: the stroke is missing"
   expect mistake_in("stroke 80") == "0: there are no cylinders"

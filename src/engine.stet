@@ -16,6 +16,9 @@ pub data Cylinder {
   row: Row,
 }
 
+// A firing order. Each step has the indexes of the cylinders that fire together.
+pub type Order = List<List<Size>>
+
 pub data Engine {
   name: Text,
   stroke: Amount,
@@ -23,6 +26,7 @@ pub data Engine {
   rpm: Amount,
   row_spacing: Amount,
   cylinders: List<Cylinder>,
+  order: Order? = none,  // the order that was asked for, which names each cylinder once
 } where cylinders.size >= 1, every cylinder in cylinders { can_turn(cylinder.rod, stroke) }
 
 // A rod that's no longer than the crank's arm, which is half the stroke, would jam the crank.

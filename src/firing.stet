@@ -31,6 +31,12 @@ pub spec fn squared_steps(start: Int, times: [Int]) -> Int {
   squared_steps(start, before) + square(last - last_or(before, start))
 }
 
+pub spec fn are_gaps_of(times: [Int], gaps: [Int]) -> Bool {
+  gaps.size == times.size and every at in 0..times.size {
+    times[at] + gaps[at] == if at + 1 < times.size { times[at + 1] } else { times[0] + cycle }
+  }
+}
+
 pub spec fn last_or(times: [Int], other: Int) -> Int { times.last() else other }
 pub spec fn square(x: Int) -> Int { x * x }
 
@@ -136,6 +142,8 @@ pub fn sparks(timing: [CycleAngle]) -> List<Spark> {
 
 // Returns the wait after each spark, in the order in which they happen.
 pub fn gaps(timing: [CycleAngle]) -> List<Int> {
+  claim are_gaps_of(timing.sorted(), result)
+
   times = timing.sorted()
   List.filled_by(times.size, at => {
     next = if at + 1 < times.size { times[at + 1] } else { times[0] + cycle }
@@ -144,7 +152,12 @@ pub fn gaps(timing: [CycleAngle]) -> List<Int> {
 }
 
 // The gaps always add up to a cycle, so the sum of their squares is least when they're most alike.
-pub fn unevenness(timing: [CycleAngle]) -> Int { gaps(timing).sum(gap => gap * gap) }
+pub fn unevenness(timing: [CycleAngle]) -> Int {
+  claim result == squared_gaps(timing.sorted())
+
+  proof gaps_add_up(timing.sorted(), gaps(timing), timing.size)
+  gaps(timing).sum(gap => gap * gap)
+}
 
 // Writes a firing order as mechanics do, as in "1-3-4-2". A plus joins cylinders that fire
 // together.

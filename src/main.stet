@@ -2,9 +2,9 @@
 import cli
 import io
 import system
+import ./choice
 import ./description
 import ./engine { Engine }
-import ./firing
 import ./report
 
 // Finds an engine's most even firing order, adds up its shake, and draws it running.
@@ -36,7 +36,10 @@ fn read_engine(path: Path?) -> Engine {
 
 fn run(options: Options) {
   engine = read_engine(options.engine.path())
-  timing = firing.most_even(engine.tops())
+  timing = choice.choose(engine) catch refusal {
+    fail Stop { exit_code: bad_engine, message: report.refusal_text(refusal) }
+  }
+
   sections = [
     report.heading(engine),
     report.firing_section(timing),

@@ -58,3 +58,16 @@ test "lists as many other orders as it's asked for, with the ties first" with sc
     expect report.count("Just as even") + report.count("Less even") == min(count, 7)
   })
 }
+
+test "takes an order that's as even as any, and explains why it refuses another" with scenarios {
+  with_tool(() => {
+    expect run_command("-", input: "{inline_four}\norder 1-3-4-2").stdout.contains("order 1-3-4-2,")
+    expect run_command("-", input: "{inline_four}\norder 1-4-2-3") == CommandResult {
+      exit_code: 1,
+      stderr: "cutaway: this crank can't fire in that order. Try 1-2-4-3, evenly every 180°\n",
+    }
+
+    expect run_command("-", input: "{inline_four}\norder 1+4-2+3").stderr
+      == "cutaway: 1+4-2+3, with gaps from 0° to 540°, is less even than 1-2-4-3, evenly every 180°\n"
+  })
+}

@@ -1,6 +1,7 @@
 // The text that the command prints.
 import printf
 import ./angles { CycleAngle, TurnAngle }
+import ./choice { Refusal }
 import ./engine { Engine }
 import ./firing
 import ./ranking
@@ -12,7 +13,7 @@ pub fn heading(engine: Engine) -> Text {
 
 pub fn firing_section(timing: [CycleAngle]) -> Text {
   gaps = firing.gaps(timing)
-  var text = "Firing order {firing.order_text(timing)}, {spacing_text(timing)}\n"
+  var text = "Firing order {summary(timing)}\n"
   text.add(table_row(["cylinder", "fires at", "then waits"]))
   for at, spark in firing.sparks(timing) {
     text.add(table_row(["{spark.cylinder + 1}", angles.show(spark.time), angles.show(gaps[at])]))
@@ -31,14 +32,25 @@ pub fn others_section(tops: [TurnAngle], chosen: [CycleAngle], wanted: Size) -> 
   for timing in others.first_items(wanted) {
     is_tie = firing.unevenness(timing) == firing.unevenness(chosen)
     verdict = if is_tie { "Just as even:" } else { "Less even:   " }
-    text.add("  {verdict} {firing.order_text(timing)}, {spacing_text(timing)}\n")
+    text.add("  {verdict} {summary(timing)}\n")
   }
 
   text
 }
 
+pub fn refusal_text(refusal: Refusal) -> Text {
+  match refusal {
+    :impossible(best) => "this crank can't fire in that order. Try {summary(best)}"
+    :less_even(asked, best) => "{summary(asked)}, is less even than {summary(best)}"
+  }
+}
+
+pub fn summary(timing: [CycleAngle]) -> Text {
+  "{firing.order_text(timing)}, {spacing_text(timing)}"
+}
+
 // Sums up the gaps between sparks.
-pub fn spacing_text(timing: [CycleAngle]) -> Text {
+fn spacing_text(timing: [CycleAngle]) -> Text {
   gaps = firing.gaps(timing).sorted()
   (shortest, longest) = (gaps[0], gaps[gaps.size - 1])
   if shortest == longest {

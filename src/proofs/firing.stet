@@ -320,3 +320,16 @@ proof fn beats(
     plan_is_best(pick(tops, lineup), pick(chosen, lineup), skip, pick(other, lineup))
   }
 }
+
+// The code adds up the gap after each spark, and `squared_gaps` the gap before it.
+proof fn gaps_add_up(times: [Int], gaps: [Int], count: Int) {
+  require are_gaps_of(times, gaps), 0 <= count <= times.size
+  claim if count > 0 {
+    squared_steps(last_or(times, 0) - cycle, times[..count])
+      == gaps[..count - 1].sum(gap => gap * gap) + square(gaps[gaps.size - 1])
+  }
+
+  claim if count == times.size { squared_gaps(times) == gaps.sum(gap => gap * gap) }
+
+  if count > 0 { gaps_add_up(times, gaps, count - 1) }
+}
