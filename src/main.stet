@@ -44,6 +44,7 @@ fn run(options: Options) {
     report.heading(engine),
     report.firing_section(timing),
     report.others_section(engine.tops(), timing, options.others),
+    report.shake_section(engine),
   ]
   io.with_stdout(add => add(sections.join("\n"))) catch e {
     fail Stop { exit_code: lost_output, message: "{e}" }

@@ -19,6 +19,13 @@ const v_twin_report = """
   This crank allows 2 ways to fire.
     Less even:    1-2, with gaps from 45° to 675°
 
+  Leftover shake at 3,000 rpm, where one piston alone pulls 3,116.7 N
+                                force, N rocking, Nm
+    all together                 5,075.4         0.0
+    once a turn (primary)        4,212.1         0.0
+    twice a turn and faster        863.3         0.0
+    all, with counterweights     2,608.0         0.0
+
   """
 
 fn with_tool(scene: fn()) {

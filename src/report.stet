@@ -5,6 +5,7 @@ import ./choice { Refusal }
 import ./engine { Engine }
 import ./firing
 import ./ranking
+import ./shake
 
 pub fn heading(engine: Engine) -> Text {
   count = engine.cylinders.size.with_noun("cylinder", "cylinders")
@@ -38,6 +39,25 @@ pub fn others_section(tops: [TurnAngle], chosen: [CycleAngle], wanted: Size) -> 
   text
 }
 
+pub fn shake_section(engine: Engine) -> Text {
+  model = shake.Model(engine)
+  var text = "Leftover shake at {rpm_text(engine)}, where one piston alone pulls"
+    + " {measure(model.one_piston())} N\n"
+  text.add(" ".repeat(26) + table_row(["force, N", "rocking, Nm"]))
+  for part in shake.Part.all {
+    peak = model.peak(part)
+    text.add("  {part.label.pad_end(24)}{table_row([measure(peak.force), measure(peak.rocking)])}")
+  }
+
+  text
+}
+
+pub fn rpm_text(engine: Engine) -> Text {
+  "{engine.rpm.text().without_trailing_zeros().with_commas()} rpm"
+}
+
+pub fn measure(value: F64) -> Text { value.to_fixed(1).with_commas() }
+
 pub fn refusal_text(refusal: Refusal) -> Text {
   match refusal {
     :impossible(best) => "this crank can't fire in that order. Try {summary(best)}"
@@ -60,4 +80,4 @@ fn spacing_text(timing: [CycleAngle]) -> Text {
   }
 }
 
-fn table_row(cells: [Text]) -> Text { cells.map(cell => cell.pad_start(12)).join("") + "\n" }
+fn table_row(cells: [Text]) -> Text { cells.map(cell => " " + cell.pad_start(11)).join("") + "\n" }
