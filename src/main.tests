@@ -11,13 +11,13 @@ const v_twin = """
 const v_twin_report = """
   V-twin, 2 cylinders
 
-  Firing order 1-2, with gaps from 315° to 405°
+  Firing order 1-2, with gaps of 405° 315°
       cylinder    fires at  then waits
              1          0°        405°
              2        405°        315°
 
   This crank allows 2 ways to fire.
-    Less even:    1-2, with gaps from 45° to 675°
+    Less even:    1-2, with gaps of 45° 675°
 
   Leftover shake at 3,000 rpm, where one piston alone pulls 3,116.7 N
                                 force, N rocking, Nm
@@ -75,6 +75,14 @@ test "takes an order that's as even as any, and explains why it refuses another"
     }
 
     expect run_command("-", input: "{inline_four}\norder 1+4-2+3").stderr
-      == "cutaway: 1+4-2+3, with gaps from 0° to 540°, is less even than 1-2-4-3, evenly every 180°\n"
+      == "cutaway: 1+4-2+3, with gaps of 0° 540° 0° 180°, is less even than 1-2-4-3, evenly every 180°\n"
+  })
+}
+
+test "no two of the listed orders read the same" with scenarios {
+  with_tool(() => {
+    listed =
+      run_command("-", input: inline_four).stdout.lines().filter(line => line.contains("even:"))
+    expect Set.of(listed.map(line => "{line}")).size == 7
   })
 }

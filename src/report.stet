@@ -69,15 +69,11 @@ pub fn summary(timing: [CycleAngle]) -> Text {
   "{firing.order_text(timing)}, {spacing_text(timing)}"
 }
 
-// Sums up the gaps between sparks.
+// Uneven gaps are listed in full, since two timings may differ in nothing else.
 fn spacing_text(timing: [CycleAngle]) -> Text {
-  gaps = firing.gaps(timing).sorted()
-  (shortest, longest) = (gaps[0], gaps[gaps.size - 1])
-  if shortest == longest {
-    "evenly every {angles.show(shortest)}"
-  } else {
-    "with gaps from {angles.show(shortest)} to {angles.show(longest)}"
-  }
+  gaps = firing.gaps(timing)
+  if gaps.all(gap => gap == gaps[0]) { return "evenly every {angles.show(gaps[0])}" }
+  "with gaps of {gaps.map(gap => angles.show(gap)).join(" ")}"
 }
 
 fn table_row(cells: [Text]) -> Text { cells.map(cell => " " + cell.pad_start(11)).join("") + "\n" }
