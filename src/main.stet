@@ -2,18 +2,28 @@
 import cli
 import io
 import system
+import ./angles { Degrees }
+import ./animation { Player }
 import ./choice
 import ./description
-import ./engine { Engine }
+import ./engine { Engine, Number }
+import ./picture
 import ./report
 
 // Finds an engine's most even firing order, adds up its shake, and draws it running.
 data Options {
   engine: cli.FileOrDash,  // the engine's description, or - for standard input
+  out: cli.File?,          // save the picture here, as SVG
+  seconds: Seconds = 4,    // how long the picture takes for two turns of the crank
+  still: Degrees?,         // draw one frame, this many degrees after cylinder 1 fires
   others: Size = 7,        // how many other firing orders to list
 }
 
-Options is cli.Cli { engine as "ENGINE" }
+Options is cli.Cli {
+  engine as "ENGINE", out as "-o --out FILE", still as "--still DEGREES"
+}
+
+type Seconds = Number where it > 0, "has to be above 0"
 
 // Why a run ended early.
 data Stop { exit_code: u8, message: Text }
@@ -34,10 +44,38 @@ fn read_engine(path: Path?) -> Engine {
   }
 }
 
+fn player_for(options: Options) -> Player {
+  if options.still is some(degrees) {
+    return Player { start: angles.within_cycle(degrees.units), loop_seconds: none }
+  }
+
+  Player { start: 0, loop_seconds: F64(options.seconds) }
+}
+
+fn save_picture(svg: Str, out: Path, source: Path?) {
+  {
+    if source is some(path) and io.is_same_file(path, out) {
+      fail Stop { exit_code: bad_input, message: "the picture would replace the description" }
+    }
+
+    io.save_or_print(out, add => add(svg))
+  } catch io.Error(e) {
+    fail Stop { exit_code: lost_output, message: "{e}" }
+  }
+}
+
 fn run(options: Options) {
   engine = read_engine(options.engine.path())
   timing = choice.choose(engine) catch refusal {
     fail Stop { exit_code: bad_engine, message: report.refusal_text(refusal) }
+  }
+
+  if options.out is some(out) {
+    save_picture(
+      picture.draw(engine, timing, player_for(options)),
+      out.path(),
+      options.engine.path(),
+    )
   }
 
   sections = [

@@ -1,5 +1,5 @@
 // These tests run the real main on a simulated machine.
-import server/scenarios { CommandResult, run_command }
+import server/scenarios { CommandResult, read_file, run_command }
 
 const v_twin = """
   name V-twin
@@ -84,5 +84,35 @@ test "no two of the listed orders read the same" with scenarios {
     listed =
       run_command("-", input: inline_four).stdout.lines().filter(line => line.contains("even:"))
     expect Set.of(listed.map(line => "{line}")).size == 7
+  })
+}
+
+test "saves a looping picture, or a still one, and prints the same report" with scenarios {
+  with_tool(() => {
+    expect run_command("twin -o loop.svg --seconds 10") == CommandResult { stdout: v_twin_report }
+    expect read_file("loop.svg") is some(svg) and svg.contains("dur='10s' repeatCount='indefinite'")
+    expect run_command("twin -o still.svg --still -30").exit_code == 0
+    expect read_file("still.svg") is some(svg) and not svg.contains("<animate")
+  })
+}
+
+test "an engine's name can't add markup to the picture" with scenarios {
+  with_tool(() => {
+    _ = run_command("- -o out.svg", input: "name <script>&\n{inline_four}")
+    expect read_file("out.svg") is some(svg) and svg.contains("<title>&lt;script&gt;&amp;</title>")
+    expect read_file("out.svg") is some(svg) and not svg.contains("<script")
+  })
+}
+
+test "nothing is drawn for a bad engine or option, or over the description" with scenarios {
+  with_tool(() => {
+    expect run_command(
+      "- -o out.svg",
+      input: "stroke 400\ncylinder angle=0 crank=0 rod=9",
+    ).exit_code == 1
+    expect run_command("twin -o out.svg --seconds 0").exit_code == 2
+    expect read_file("out.svg") is none
+    expect run_command("twin -o twin").exit_code == 2 and read_file("twin") == v_twin
+    expect run_command("twin -o missing/out.svg").exit_code == 3
   })
 }
