@@ -5,6 +5,7 @@ import ./animation { Player, number, place }
 import ./cutaway
 import ./engine { Engine }
 import ./firing
+import ./strip
 
 const shapes: Html = embed "shapes.svg"
 
@@ -14,7 +15,9 @@ const heading_height = 96.0
 
 pub fn draw(engine: Engine, timing: [CycleAngle], player: Player) -> Text {
   (slices, slices_height) = cutaway.draw(engine, timing, player, width - 2 * margin)
-  height = number(heading_height + slices_height + margin)
+  strip_y = heading_height + slices_height + margin / 2
+  (firing_strip, strip_height) = strip.draw(timing, player, width - 2 * margin)
+  height = number(strip_y + strip_height + margin)
   svg: Html = """
     <svg xmlns='http://www.w3.org/2000/svg' viewBox='0 0 {width} {height}' role='img'
     style='background: #111823'>
@@ -22,7 +25,7 @@ pub fn draw(engine: Engine, timing: [CycleAngle], player: Player) -> Text {
     {shapes}<rect width='100%' height='100%' fill='#111823'/>
     <text x='{margin}' y='48' font-size='30' font-weight='700'>{engine.name}</text>
     <text x='{margin}' y='76' font-size='17' class='dim'>Firing order {firing.order_text(timing)}</text>
-    {place(margin, heading_height, slices)}</svg>
+    {place(margin, heading_height, slices)}{place(margin, strip_y, firing_strip)}</svg>
 
     """
   svg.xml()

@@ -10,6 +10,9 @@ text { font-family: system-ui, "Segoe UI", Helvetica, Arial, sans-serif; fill: #
 .wheel { fill: #2a3648; stroke: #4b5b72; stroke-width: 5; stroke-dasharray: 6 6 }
 .arm { stroke: #93a1b5; stroke-width: 38; stroke-linecap: round }
 .pin { fill: #eef2f7; stroke: #39455a; stroke-width: 2 }
+.title { font-size: 17px; font-weight: 700 }
+.rule { fill: none; stroke: #4b5b72; stroke-width: 1.5 }
+.cursor { stroke: #fff; stroke-width: 3; stroke-linecap: round }
 </style>
 <defs>
 <linearGradient id="steel"><stop stop-color="#8793a3"/><stop offset=".35" stop-color="#eef2f7"/><stop offset="1" stop-color="#7a8696"/></linearGradient>
@@ -37,4 +40,5 @@ text { font-family: system-ui, "Segoe UI", Helvetica, Arial, sans-serif; fill: #
 <path d="M0-9L4 2L18-4L8 6L26 11L7 12L12 26L0 15L-12 26L-7 12L-26 11L-8 6L-18-4L-4 2z" fill="#fffbe0"/>
 </g>
 <g id="shaft"><circle r="13" fill="#5d6c82" stroke="#1c2533" stroke-width="2"/><rect x="-2.5" y="-13" width="5" height="7" fill="#1c2533"/></g>
+<path id="burst" d="M0-11L2.8-4.5L9.5-5.5L5.5 0L9.5 5.5L2.8 4.5L0 11L-2.8 4.5L-9.5 5.5L-5.5 0L-9.5-5.5L-2.8-4.5z" fill="#ffe680" stroke="#111823"/>
 </defs>

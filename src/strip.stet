@@ -1,0 +1,108 @@
+// The firing strip: the sparks and their gaps along the top, then each cylinder's strokes, with a
+// cursor that crosses them all once in two turns.
+import markup
+import ./angles { CycleAngle, cycle, half_turn, within_cycle }
+import ./animation { Player, Rhythm, number, place }
+import ./cylinder_drawing { stroke_color }
+import ./firing
+import ./strokes { Stroke }
+
+const left = 84.0  // room for the lanes' names
+const right = 34.0
+const sparks_y = 62.0
+const lanes_y = 82.0
+const lane_height = 20.0
+const axis_height = 32.0
+const digit_width = 8.0
+
+// Returns the drawing and its height.
+pub fn draw(timing: [CycleAngle], player: Player, width: F64) -> (Html, F64) {
+  span = width - left - right
+  bottom = lanes_y + lane_height * F64(timing.size)
+  var chart = spark_lane(timing, span)
+  for at, spark in firing.sparks(timing) {
+    name: Html = "<text class='end' x='-14' y='14' font-size='14'>{spark.cylinder + 1}</text>"
+    chart.add(place(0, lanes_y + lane_height * F64(at), "{name}{stroke_lane(spark.time, span)}"))
+  }
+
+  for time in 0..=cycle by half_turn {
+    label: Html = "<text class='dim middle' font-size='13'>{angles.show(time)}</text>"
+    chart.add(place(x_of(time, span), bottom + 19, label))
+  }
+
+  chart.add(
+    player.animate(
+      :translate,
+      Rhythm { from: 0, period: cycle, step: cycle },
+      time => "{number(x_of(time, span))} 0",
+      "<path class='cursor' d='M0 {sparks_y - 18}V{bottom + 3}'/>",
+    )
+  )
+
+  height = bottom + axis_height
+  drawing: Html = """
+    <rect class='card' width='{width}' height='{height}' rx='12'/>
+    <text class='title' x='18' y='29'>Two turns of the crank</text>
+    <text class='dim' x='18' y='{sparks_y + 5}' font-size='13'>sparks</text>
+    {legend(width - right)}{place(left, 0, chart)}
+    """
+  (drawing, height)
+}
+
+fn x_of(time: Int, span: F64) -> F64 { span * F64(time) / F64(cycle) }
+
+fn spark_lane(timing: [CycleAngle], span: F64) -> Html {
+  gaps = firing.gaps(timing)
+  var lane: Html = "<path class='rule' d='M0 {sparks_y}H{span}'/>"
+  for at, spark in firing.sparks(timing) {
+    lane.add(place(x_of(spark.time, span), sparks_y, "<use href='#burst'/>"))
+    label = angles.show(gaps[at])
+    if x_of(gaps[at], span) > digit_width * F64(label.char_count()) {
+      middle = x_of(spark.time + gaps[at] / 2, span)
+      lane.add(place(middle, sparks_y - 7, "<text class='middle' font-size='13'>{label}</text>"))
+    }
+  }
+
+  lane
+}
+
+fn stroke_lane(fires_at: CycleAngle, span: F64) -> Html {
+  var lane: Html = ""
+  for bar in bars(fires_at) {
+    x = number(x_of(bar.from, span))
+    width = number(x_of(bar.to - bar.from, span))
+    color = stroke_color(bar.stroke)
+    lane.add("<rect x='{x}' width='{width}' y='1' height='{lane_height - 2}' fill='{color}'/>")
+  }
+
+  "{lane}{place(x_of(fires_at, span), lane_height / 2, "<use href='#burst'/>")}"
+}
+
+data Bar { stroke: Stroke, from: Int, to: Int }
+
+// A stroke that runs off the end of the strip goes on at its start.
+fn bars(fires_at: CycleAngle) -> List<Bar> {
+  var bars = List<Bar>()
+  for stroke in Stroke.all {
+    from = within_cycle(fires_at + stroke.start)
+    to = from + half_turn
+    bars.push(Bar { stroke, from, to: min(to, cycle) })
+    if to > cycle { bars.push(Bar { stroke, from: 0, to: to - cycle }) }
+  }
+
+  bars
+}
+
+fn legend(end: F64) -> Html {
+  entry_width = 104.0
+  var legend: Html = ""
+  for at, stroke in [Stroke.draw_in, :squeeze, :burn, :expel] {
+    entry: Html = """
+      <rect y='-12' width='14' height='14' rx='3' fill='{stroke_color(stroke)}'/>
+      <text x='21' font-size='15'>{stroke.label}</text>
+      """
+    legend.add(place(end - entry_width * F64(4 - at), 29, entry))
+  }
+
+  legend
+}
