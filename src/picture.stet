@@ -1,32 +1,77 @@
-// Puts the whole SVG picture together.
+// Puts the whole SVG picture together: the cutaway, the dials on its right and the strip below.
 import markup
 import ./angles { CycleAngle }
 import ./animation { Player, number, place }
 import ./cutaway
+import ./dial { Dial }
 import ./engine { Engine }
-import ./firing
+import ./report
+import ./shake
 import ./strip
 
 const shapes: Html = embed "shapes.svg"
 
-const width = 1200.0
+const width = 1500.0
 const margin = 24.0
+const gutter = 12.0
 const heading_height = 96.0
+const dials_x = width - margin - dial.size
+const dials_height = 2 * dial.size + gutter
 
 pub fn draw(engine: Engine, timing: [CycleAngle], player: Player) -> Text {
-  (slices, slices_height) = cutaway.draw(engine, timing, player, width - 2 * margin)
-  strip_y = heading_height + slices_height + margin / 2
+  (slices, slices_height) = cutaway.draw(engine, timing, player, dials_x - gutter - margin)
   (firing_strip, strip_height) = strip.draw(timing, player, width - 2 * margin)
-  height = number(strip_y + strip_height + margin)
+  body_height = max(slices_height, dials_height)
+  strip_y = heading_height + body_height + gutter
+  parts = [
+    heading(engine, timing),
+    place(margin, heading_height + (body_height - slices_height) / 2, slices),
+    place(dials_x, heading_height, dials(engine, player)),
+    place(margin, strip_y, firing_strip),
+  ]
+
   svg: Html = """
-    <svg xmlns='http://www.w3.org/2000/svg' viewBox='0 0 {width} {height}' role='img'
-    style='background: #111823'>
+    <svg xmlns='http://www.w3.org/2000/svg' role='img' style='background: #111823'
+     viewBox='0 0 {width} {number(strip_y + strip_height + margin)}'>
     <title>{engine.name}</title>
     {shapes}<rect width='100%' height='100%' fill='#111823'/>
-    <text x='{margin}' y='48' font-size='30' font-weight='700'>{engine.name}</text>
-    <text x='{margin}' y='76' font-size='17' class='dim'>Firing order {firing.order_text(timing)}</text>
-    {place(margin, heading_height, slices)}{place(margin, strip_y, firing_strip)}</svg>
+    {Html.join(parts)}</svg>
 
     """
   svg.xml()
+}
+
+fn heading(engine: Engine, timing: [CycleAngle]) -> Html {
+  order = "Firing order {report.summary(timing)}"
+  """
+    <text x='{margin}' y='48' font-size='{fitted(engine.name, 30)}' font-weight='700'>{engine.name}</text>
+    <text x='{margin}' y='76' font-size='{fitted(order, 18)}' class='dim'>{order}</text>
+    """
+}
+
+// The font size at which a line fits across the picture, going by a wide font's average letter.
+fn fitted(line: Str, usual_size: F64) -> Text {
+  number(min(usual_size, (width - 2 * margin) / (0.7 * F64(line.char_count()))))
+}
+
+fn dials(engine: Engine, player: Player) -> Html {
+  model = shake.Model(engine)
+  peak = model.peak()
+  force = Dial {
+    title: "Peak shake {report.measure(peak.force)} N",
+    color: "#5fe3a1",
+    peak: peak.force,
+    yardstick: model.one_piston(),
+    yardstick_label: "one piston at {report.rpm_text(engine)}",
+  }.draw(player, time => model.at(time).force)
+
+  rocking = Dial {
+    title: "Peak rocking {report.measure(peak.rocking)} Nm",
+    color: "#ff8fc7",
+    peak: peak.rocking,
+    yardstick: model.one_piston() * F64(engine.row_spacing) / 1000,
+    yardstick_label: "one piston, a row off center",
+  }.draw(player, time => model.at(time).rocking)
+
+  "{force}{place(0, dial.size + gutter, rocking)}"
 }

@@ -13,6 +13,7 @@ text { font-family: system-ui, "Segoe UI", Helvetica, Arial, sans-serif; fill: #
 .title { font-size: 17px; font-weight: 700 }
 .rule { fill: none; stroke: #4b5b72; stroke-width: 1.5 }
 .cursor { stroke: #fff; stroke-width: 3; stroke-linecap: round }
+.ring { fill: none; stroke: #9aa9bd; stroke-width: 1.5; stroke-dasharray: 5 5 }
 </style>
 <defs>
 <linearGradient id="steel"><stop stop-color="#8793a3"/><stop offset=".35" stop-color="#eef2f7"/><stop offset="1" stop-color="#7a8696"/></linearGradient>
@@ -41,4 +42,5 @@ text { font-family: system-ui, "Segoe UI", Helvetica, Arial, sans-serif; fill: #
 </g>
 <g id="shaft"><circle r="13" fill="#5d6c82" stroke="#1c2533" stroke-width="2"/><rect x="-2.5" y="-13" width="5" height="7" fill="#1c2533"/></g>
 <path id="burst" d="M0-11L2.8-4.5L9.5-5.5L5.5 0L9.5 5.5L2.8 4.5L0 11L-2.8 4.5L-9.5 5.5L-5.5 0L-9.5-5.5L-2.8-4.5z" fill="#ffe680" stroke="#111823"/>
+<path id="arrow" d="M-4.5 0V-72H-15L0-100L15-72H4.5V0z"/>
 </defs>

@@ -1,0 +1,68 @@
+// A dial whose arrow shows the leftover shake at each moment, over the path that its tip traces.
+import markup
+import vectors { Vec2 }
+import ./angles { degree, turn }
+import ./animation { Player, Rhythm, number, place }
+
+pub const size = 294.0
+const radius = 100.0  // also the length of the arrow's shape
+const rhythm = Rhythm { from: 0, period: turn, step: 2 * degree }
+const frame_count = rhythm.period / rhythm.step + 1
+
+// The dashed ring is at `yardstick`. It's always on the dial, so that a shake which is next to
+// nothing isn't blown up to fill it.
+pub data Dial { title: Text, color: Text, peak: F64, yardstick: F64, yardstick_label: Text }
+
+// `length` is in radii, and is negative if the arrow points the opposite way to `degrees`.
+data Pose { degrees: F64, length: F64 }
+
+pub fn Dial.draw(self, player: Player, vector_at: fn(Int) -> Vec2<F64>) -> Html {
+  full_scale = max(@peak, @yardstick)
+  tips = List.filled_by(frame_count, at => vector_at(at * rhythm.step).scale(1 / full_scale))
+  trace = tips.map(tip => "{number(tip.x * radius)},{number(-tip.y * radius)}").join(" ")
+  face: Html = """
+    <circle r='{radius + 4}' fill='#0b1018'/>
+    <path class='rule' d='M{-radius} 0H{radius}M0 {-radius}V{radius}' opacity='.5'/>
+    <circle class='ring' r='{number(radius * @yardstick / full_scale)}'/>
+    <polyline points='{trace}' fill='none' stroke='{@color}' stroke-width='2' opacity='.5'/>
+    <g fill='{@color}'>{arrow(player, tips, time => vector_at(time).scale(1 / full_scale))}
+    <circle r='4'/></g>
+    """
+  """
+    <rect class='card' width='{size}' height='{size}' rx='12'/>
+    <text class='title' x='18' y='29'>{@title}</text>
+    {place(size / 2, 152, face)}
+    <text class='dim middle' x='{size / 2}' y='279' font-size='13'>ring: {@yardstick_label}</text>
+    """
+}
+
+fn arrow(player: Player, tips: [Vec2<F64>], tip_at: fn(Int) -> Vec2<F64>) -> Html {
+  var headings = List<F64>()
+  for tip in tips {
+    headings.push(pose_near(headings.last() else 0, tip).degrees)
+  }
+
+  stretched = player.animate(
+    :scale,
+    rhythm,
+    time => number(pose_near(headings[time / rhythm.step], tip_at(time)).length, 3),
+    "<use class='arrow' href='#arrow'/>",
+  )
+  player.animate(
+    :rotate,
+    rhythm,
+    time => number(pose_near(headings[time / rhythm.step], tip_at(time)).degrees),
+    stretched,
+  )
+}
+
+// Turns the arrow as little as possible. So one that reverses shrinks through zero between two key
+// frames, and doesn't swing around through directions in which there's no force.
+fn pose_near(previous_degrees: F64, tip: Vec2<F64>) -> Pose {
+  if tip.length() < 1e-6 { return Pose { degrees: previous_degrees, length: 0 } }
+
+  direction = tip.x.atan2(tip.y).to_degrees()
+  half_turns = ((previous_degrees - direction) / 180).round()
+  sign = if half_turns.floor_mod(2) == 0 { 1.0 } else { -1.0 }
+  Pose { degrees: direction + 180 * half_turns, length: sign * tip.length() }
+}
