@@ -69,10 +69,17 @@ pub fn summary(timing: [CycleAngle]) -> Text {
   "{firing.order_text(timing)}, {spacing_text(timing)}"
 }
 
-// Uneven gaps are listed in full, since two timings may differ in nothing else.
+// Gaps within a degree of each other come from rounded angles, such as a seventh of a turn. Other
+// uneven gaps are listed in full, since two timings may differ in nothing else.
 fn spacing_text(timing: [CycleAngle]) -> Text {
   gaps = firing.gaps(timing)
-  if gaps.all(gap => gap == gaps[0]) { return "evenly every {angles.show(gaps[0])}" }
+  sorted = gaps.sorted()
+  (shortest, longest) = (sorted[0], sorted[sorted.size - 1])
+  if shortest == longest { return "evenly every {angles.show(shortest)}" }
+  if longest - shortest < angles.degree {
+    return "almost evenly, every {angles.show(shortest)} to {angles.show(longest)}"
+  }
+
   "with gaps of {gaps.map(gap => angles.show(gap)).join(" ")}"
 }
 
