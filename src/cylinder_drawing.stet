@@ -34,11 +34,11 @@ pub fn full_height(linkage: Linkage) -> F64 { deck(linkage) + head_height }
 // The walls, the gas and the head, which go behind the crank.
 pub fn Drawing.housing(self) -> Html {
   top = deck(@linkage)
-  length = number(top - @linkage.height(half_turn) + wall_overhang)
+  length = top - @linkage.height(half_turn) + wall_overhang
   """
     <g transform='translate(0 {number(-top)})'>
-    <rect x='{-half_width}' width='{2 * half_width}' height='{length}' fill='url(#casting)'/>
-    <rect x='-40' width='80' height='{length}' fill='#0b1018'/>
+    <rect x='{-half_width}' width='{2 * half_width}' height='{number(length)}' fill='url(#casting)'/>
+    <rect x='-40' width='80' height='{number(length + 2)}' fill='#0b1018'/>
     {@gas()}<use href='#head'/>{@valve(:intake)}{@valve(:exhaust)}{@spark()}
     </g>
     """

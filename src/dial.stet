@@ -3,6 +3,7 @@ import markup
 import vectors { Vec2 }
 import ./angles { degree, turn }
 import ./animation { Player, Rhythm, number, place }
+import ./report { measure }
 
 pub const size = 294.0
 const radius = 100.0  // also the length of the arrow's shape
@@ -11,7 +12,14 @@ const frame_count = rhythm.period / rhythm.step + 1
 
 // The dashed ring is at `yardstick`. It's always on the dial, so that a shake which is next to
 // nothing isn't blown up to fill it.
-pub data Dial { title: Text, color: Text, peak: F64, yardstick: F64, yardstick_label: Text }
+pub data Dial {
+  title: Text,
+  unit: Text,
+  color: Text,
+  peak: F64,
+  yardstick: F64,
+  yardstick_label: Text,
+}
 
 // `length` is in radii, and is negative if the arrow points the opposite way to `degrees`.
 data Pose { degrees: F64, length: F64 }
@@ -31,6 +39,7 @@ pub fn Dial.draw(self, player: Player, vector_at: fn(Int) -> Vec2<F64>) -> Html 
   """
     <rect class='card' width='{size}' height='{size}' rx='12'/>
     <text class='title' x='18' y='29'>{@title}</text>
+    <text class='end' x='{size - 18}' y='29' font-size='15'>up to {measure(@peak)} {@unit}</text>
     {place(size / 2, 152, face)}
     <text class='dim middle' x='{size / 2}' y='279' font-size='13'>ring: {@yardstick_label}</text>
     """

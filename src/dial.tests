@@ -13,7 +13,15 @@ test "a pose puts the tip in its place, and turns by at most a right angle" (
 }
 
 test "a shake that's next to nothing is drawn as next to nothing" {
-  dial = Dial { title: "", color: "#fff", peak: 0.01, yardstick: 2000, yardstick_label: "" }
+  dial = Dial {
+    title: "",
+    unit: "",
+    color: "#fff",
+    peak: 0.01,
+    yardstick: 2000,
+    yardstick_label: "",
+  }
+
   drawing = dial.draw(Player { start: 0, loop_seconds: none }, _ => vec2(0.0, 0.01))
   expect drawing.text().contains("<g transform='scale(0)'><use class='arrow'")
 }

@@ -58,7 +58,8 @@ fn dials(engine: Engine, player: Player) -> Html {
   model = shake.Model(engine)
   peak = model.peak()
   force = Dial {
-    title: "Peak shake {report.measure(peak.force)} N",
+    title: "Shake",
+    unit: "N",
     color: "#5fe3a1",
     peak: peak.force,
     yardstick: model.one_piston(),
@@ -66,7 +67,8 @@ fn dials(engine: Engine, player: Player) -> Html {
   }.draw(player, time => model.at(time).force)
 
   rocking = Dial {
-    title: "Peak rocking {report.measure(peak.rocking)} Nm",
+    title: "Rocking",
+    unit: "Nm",
     color: "#ff8fc7",
     peak: peak.rocking,
     yardstick: model.one_piston() * F64(engine.row_spacing) / 1000,
