@@ -5,3 +5,13 @@ set -eu
 printf 'stroke 80\ncylinder angle=0 crank=0 rod=140\n' > single.engine
 "$PROGRAM" single.engine | grep -q 'evenly every 720°'
 "$PROGRAM" --help | grep -q usage
+
+# There's no limit on cylinders. This engine has 2^1999 timings, so nothing may try them all.
+awk 'BEGIN {
+  print "stroke 80"
+  for (i = 0; i < 2000; i++) printf "cylinder angle=0 crank=%.2f rod=140\n", i % 1000 * 0.36
+}' > long.engine
+"$PROGRAM" long.engine -o long.svg > report
+grep -q 'evenly every 0.36°' report
+test "$(grep -c 'Just as even' report)" = 7
+test "$(grep -o "class='piston'" long.svg | wc -l)" -eq 2000
