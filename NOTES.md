@@ -2,10 +2,11 @@
 
 ## Open questions about the spec
 - **What does "as evenly spaced as any" measure?** We take the smallest sum of squared gaps between
-  sparks, which is the smallest standard deviation of the gaps. On an odd crank, that order needn't
+  sparks, which is the smallest standard deviation of the gaps. On an irregular crank, that order needn't
   also be the one whose longest gap is shortest.
 - **Does the shake include counterweights, or the rods' own weight?** The spec names only the
-  pistons, so the arrow shows the pistons alone.
+  pistons, so the arrows show the pistons alone. One line of the report shows what's left after
+  ideal counterweights, which cancel the part of each piston's force that turns with its crank pin.
 - **Do the valves overlap, and is the spark advanced?** No. The spec puts the spark at the top of
   the stroke, so this is the textbook cycle, in which each valve is open for exactly its own stroke.
 
@@ -16,3 +17,19 @@
 4. A rod never changes length, and stays joined to its crank pin and its piston.
 5. The shake is the sum of the forces of the moving pistons, so a balanced engine shows none.
 6. An engine that couldn't turn, or a description with a mistake in it, is refused and not drawn.
+
+## Other rules that a user would notice
+- Times are degrees after cylinder 1 fires. Two timings that only swap the turns count as one.
+- Without an `order` line, the pick among equally even orders is fixed, but needn't be a maker's.
+- Evenness is compared exactly, so rounded angles can make one of two like orders the less even.
+  Gaps that are within a degree of each other are reported as "almost evenly".
+- An `order` line may begin with any cylinder. If it fits several timings, it gets the most even.
+- All pistons have the same stroke and mass, and every rod runs on the crank pin itself, so a radial
+  has no master rod.
+- The crank turns at a steady speed. Peaks are sampled every quarter of a degree, and also at the
+  spike of any rod that's shorter than the stroke.
+- A dial's edge is the larger of its peak and its dashed ring, so a tiny shake looks tiny.
+- Rods are drawn to scale with the stroke. The bore isn't given, and is drawn to fit. Cylinders of
+  one row that would still overlap are drawn in separate slices.
+- A spark stays on screen for about 30° after the top, so that it can be seen.
+- Without `-o` nothing is drawn, and `-o` never replaces the description that it names.

@@ -1,5 +1,19 @@
 # cutaway
-Finds an engine's most even firing order, adds up its shake, and draws it running.
+Describe a four-stroke engine, and `cutaway` finds its most even firing order, adds up its shake,
+and draws it running as a looping SVG that any browser plays. Build it with `stet build`, and then:
+
+    tmp/main examples/v8.engine -o v8.svg                      # the report, and the animation
+    tmp/main examples/radial-9.engine -o slow.svg --seconds 12 # 12 seconds for the two turns
+    tmp/main examples/v-twin.engine -o handout.svg --still 405 # one frame, as cylinder 2 fires
+    tmp/main examples/inline-6.engine --others 31              # every order that the crank allows
+
+The report has the firing order, the next most even ones, and the peak shake by its parts. The
+picture has a cutaway of each row of cylinders, a strip of the strokes and sparks, and two arrows.
+**Shake** is the force that's left over from all the pistons. **Rocking** is how they seesaw the
+engine about its middle, and points the way that the front end is pushed.
+
+It exits with 1 for a mistake in the description, with 2 for a wrong option or a file that can't be
+read, and with 3 if the output can't be written.
 
 ## Describing an engine
     name 45° V-twin     # optional
@@ -20,3 +34,19 @@ numbered from 1 in the order of their lines.
 - `row` is its place along the crank, from 1 at the front. It defaults to the cylinder's number.
 - `order` picks among equally even orders, as in `1-5-3-6-2-4`. A `+` joins cylinders that fire
   together. An order that the crank doesn't allow, or that's less even than the best, is refused.
+
+## What's proved, and what's tested
+Proved for any number of cylinders, whenever the program gives an answer:
+- Every cylinder fires exactly once in two turns, with its crank pin pointing straight up the
+  cylinder, just as its squeeze ends.
+- Both valves are shut from the start of the squeeze to the end of the burn.
+- No other choice of turns is more even than the chosen one, going by the sum of the squared gaps
+  between sparks. That holds with an `order` line too.
+
+Those proofs are about the timing that the program works out. These are only tested:
+- Reading the description, printing the report, and that an `order` line gets the order it names.
+- The list of other orders, against trying every one, for up to nine cylinders.
+- The shake, against textbook results and the pistons' measured motion.
+- The picture. A script plays the saved SVG and checks, between key frames too, that rods keep their
+  length and stay on their pins, that each spark comes once, at the top, with the valves shut, and
+  that the shake arrow follows the pistons. The rocking arrow's drawing is only checked by eye.
