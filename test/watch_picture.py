@@ -1,7 +1,7 @@
 #!/usr/bin/env python3
 """Plays the built program's pictures as a viewer would, and checks the rules on what's on screen.
 
-It looks between key frames too, and knows nothing of the program but its class names.
+It looks between key frames too, and knows nothing of the program but its classes and ids.
 """
 import cmath
 import math
@@ -9,69 +9,15 @@ import os
 import random
 import re
 import subprocess
-import xml.etree.ElementTree as ElementTree
-from collections import namedtuple
 from pathlib import Path
 
+from viewer import Picture
+
 SECONDS = 3.7
-PARTS = {"piston", "rod", "big-end", "pin", "spark", "intake", "exhaust", "arrow", "cursor"}
-
-# Points are complex numbers. `matrix` holds the images of the two axes, and then the origin.
-Seen = namedtuple("Seen", "matrix opacity element")
 
 
-def numbers(text):
-    return [float(word) for word in text.split()]
-
-
-def animated_value(animation, seconds):
-    frames = [numbers(frame) for frame in animation.get("values").split(";")]
-    begin, duration = (float(animation.get(name).rstrip("s")) for name in ("begin", "dur"))
-    assert begin <= 0 and animation.get("repeatCount") == "indefinite"
-    at, fraction = divmod((seconds - begin) / duration % 1 * (len(frames) - 1), 1)
-    return [a + (b - a) * fraction for a, b in zip(frames[int(at)], frames[int(at) + 1])]
-
-
-def transformed(matrix, kind, values):
-    x, y, origin = matrix
-    if kind == "translate":
-        return x, y, origin + x * values[0] + y * values[1]
-    if kind == "scale":
-        return x * values[0], y * values[-1], origin
-    cos, sin = math.cos(math.radians(values[0])), math.sin(math.radians(values[0]))
-    return x * cos + y * sin, y * cos - x * sin, origin
-
-
-def look(svg, degrees):
-    """Returns the parts on screen, as {(cylinder, class): [Seen]}, with the cylinders' own frames."""
-    found = {}
-
-    def visit(element, matrix, opacity, cylinder):
-        transforms = [(kind, numbers(values)) for kind, values
-                      in re.findall(r"(\w+)\((.*?)\)", element.get("transform", ""))]
-        own_opacity = float(element.get("opacity", 1))
-        for child in element:
-            if child.get("attributeName") == "transform":
-                transforms = [(child.get("type"), animated_value(child, degrees / 720 * SECONDS))]
-            elif child.get("attributeName") == "opacity":
-                [own_opacity] = animated_value(child, degrees / 720 * SECONDS)
-        for kind, values in transforms:
-            matrix = transformed(matrix, kind, values)
-
-        name = element.get("class", "")
-        if name.startswith("cylinder-"):
-            cylinder = int(name.split("-")[1])
-        if name in PARTS:
-            found.setdefault((cylinder, name), []).append(Seen(matrix, opacity * own_opacity, element))
-        for child in element:
-            visit(child, matrix, opacity * own_opacity, cylinder)
-
-    visit(svg, (1, 1j, 0), 1, None)
-    return found
-
-
-def center(seen):
-    return seen.matrix[2] + seen.matrix[1] * float(seen.element.get("cy", 0))
+def look(picture, degrees):
+    return picture.at(degrees / 720 * SECONDS)
 
 
 def toward(degrees):
@@ -84,43 +30,69 @@ def draw(description, *options):
         input=description, encoding="utf-8", stdout=subprocess.PIPE, check=True).stdout
     sparks = {int(cylinder): float(time)
               for cylinder, time in re.findall(r"^ +(\d+) +([\d.]+)° ", report, re.MULTILINE)}
-    return ElementTree.parse("out.svg").getroot(), sparks
+    return Picture("out.svg"), sparks
 
 
-def check_linkage(parts, number, cylinder, stroke, turned):
-    [piston], [big_end], [pin] = (parts[number, name] for name in ("piston", "big-end", "pin"))
-    crank = pin.matrix[2]
-    arm = abs(center(pin) - crank)
-    assert abs(center(pin) - crank - arm * toward(cylinder["crank"] + turned)) < arm / 1000
-    assert abs(((center(piston) - crank) / toward(cylinder["angle"])).imag) < arm / 1000
-    rod = abs(center(big_end) - center(piston))
+def parts_of(screen, number):
+    return screen.named(f"cylinder-{number}")
+
+
+def runs_between(shape, start, end, margin):
+    """Whether the corners in each half of a bar are centered on that end of it."""
+    near = [corner for corner in shape.corners if abs(corner - start) < abs(corner - end)]
+    far = [corner for corner in shape.corners if corner not in near]
+    return all(half and abs(sum(half) / len(half) - point) < margin
+               for half, point in ((near, start), (far, end)))
+
+
+def check_linkage(parts, cylinder, stroke, turned):
+    crank, pin = parts.one("pin").origin, parts.one("pin").center
+    piston, big_end = parts.one("#piston", "circle").center, parts.one("big-end").center
+    arm = abs(pin - crank)
+    assert abs(pin - crank - arm * toward(cylinder["crank"] + turned)) < arm / 1000
+    assert runs_between(parts.one("arm"), crank, pin, arm / 1000), "the crank's arm misses its pin"
+    for part in piston, parts.one("#spark", "path").origin:
+        height = (part - crank) / toward(cylinder["angle"])
+        assert height.real > 0 and abs(height.imag) < arm / 1000, "a part is off the cylinder's axis"
+
+    rod = abs(big_end - piston)
     assert abs(rod / arm - 2 * cylinder["rod"] / stroke) < 0.001, "the rod changed length"
-    assert abs(center(big_end) - center(pin)) < arm / 100, "the rod left its crank pin"
+    assert abs(big_end - pin) < arm / 100, "the rod left its crank pin"
+    small_end, _ = parts.named("rod", "circle")
+    assert abs(small_end.center - piston) < arm / 1000, "the rod left its piston"
+    shank, web = parts.named("rod", "path")
+    for bar in shank, web:
+        assert runs_between(bar, piston, big_end, arm / 1000), "the shank doesn't join the rod's ends"
 
 
-def valve_drop(parts, number, name):
+def valve_drop(parts, name):
     """The spark doesn't move, and sits level with a shut valve."""
-    [valve], [spark] = parts[number, name], parts[number, "spark"]
-    return abs(center(valve) - center(spark)) / abs(spark.matrix[1])
+    valve, spark = parts.one(name, "#valve"), parts.one("#spark", "path")
+    return abs(valve.origin - spark.origin) / spark.scale
 
 
-def check_sparks(svg, frames, number, cylinder, fires_at):
-    is_lit = [parts[number, "spark"][0].opacity > 0 for parts in frames]
+def spark_brightness(parts):
+    return parts.one("#spark", "path").opacity
+
+
+def check_sparks(picture, frames, number, cylinder, fires_at):
+    views = [parts_of(screen, number) for screen in frames]
+    is_lit = [spark_brightness(parts) > 0 for parts in views]
     assert sum(is_lit[at] and not is_lit[at - 1] for at in range(len(frames))) == 1
-    for parts, lit in zip(frames, is_lit):
-        assert not lit or max(valve_drop(parts, number, name) for name in ("intake", "exhaust")) < 1e-9
+    for parts, lit in zip(views, is_lit):
+        assert not lit or max(valve_drop(parts, name) for name in ("intake", "exhaust")) < 1e-9
 
-    assert look(svg, fires_at - 0.01)[number, "spark"][0].opacity == 0
-    parts = look(svg, fires_at + 0.01)
-    [pin], [cursor] = parts[number, "pin"], parts[None, "cursor"]
-    assert parts[number, "spark"][0].opacity == 1
-    assert abs(cmath.phase((center(pin) - pin.matrix[2]) / toward(cylinder["angle"]))) < 0.001
-    left, right = (center(look(svg, time)[None, "cursor"][0]).real for time in (0, 719.999))
-    assert abs((center(cursor).real - left) / (right - left) * 720 - fires_at) < 0.1
+    assert spark_brightness(parts_of(look(picture, fires_at - 0.01), number)) == 0
+    screen = look(picture, fires_at + 0.01)
+    pin, cursor = parts_of(screen, number).one("pin"), screen.one("cursor")
+    assert spark_brightness(parts_of(screen, number)) == 1
+    assert abs(cmath.phase((pin.center - pin.origin) / toward(cylinder["angle"]))) < 0.001
+    left, right = (look(picture, time).one("cursor").origin.real for time in (0, 719.999))
+    assert abs((cursor.origin.real - left) / (right - left) * 720 - fires_at) < 0.1
 
     for name, other, after in ("exhaust", "intake", 270), ("intake", "exhaust", 450):
-        parts = look(svg, fires_at + after)
-        assert valve_drop(parts, number, name) > 10 and valve_drop(parts, number, other) < 1e-9
+        parts = parts_of(look(picture, fires_at + after), number)
+        assert valve_drop(parts, name) > 10 and valve_drop(parts, other) < 1e-9
 
 
 def shake(cylinders, stroke, turned):
@@ -140,27 +112,28 @@ def check(description):
     cylinders = [{key: float(value) for key, value in re.findall(r"(\w+)=(\S+)", line)}
                  for line in description.splitlines() if line.startswith("cylinder")]
     start = cylinders[0]["angle"] - cylinders[0]["crank"]
-    svg, sparks = draw(description)
+    picture, sparks = draw(description)
     assert sorted(sparks) == list(range(1, len(cylinders) + 1))
 
     times = [0.3 + 7.2 * at for at in range(100)]
-    frames = [look(svg, time) for time in times]
+    frames = [look(picture, time) for time in times]
     for number, cylinder in enumerate(cylinders, 1):
-        check_sparks(svg, frames, number, cylinder, sparks[number])
-        for time, parts in zip(times, frames):
-            check_linkage(parts, number, cylinder, stroke, start + time)
+        check_sparks(picture, frames, number, cylinder, sparks[number])
+        for time, screen in zip(times, frames):
+            check_linkage(parts_of(screen, number), cylinder, stroke, start + time)
 
     one_piston = abs(shake(cylinders[:1], stroke, start))
     full_scale = max(one_piston, *(abs(shake(cylinders, stroke, at / 2)) for at in range(720)))
-    for time, parts in zip(times, frames):
-        arrow = -parts[None, "arrow"][0].matrix[1]
+    for time, screen in zip(times, frames):
+        arrow = -screen.named("arrow")[0].matrix[1]
         assert abs(arrow - shake(cylinders, stroke, start + time) / full_scale) < 0.02
 
     # The loop has no jump in it, and a still is the same as that moment of the loop.
     still, _ = draw(description, "--still", "517.3")
-    for first, second in (look(svg, 0.001), look(svg, 719.999)), (look(svg, 517.3), look(still, 0)):
-        for key in first.keys() - {(None, "cursor")}:
-            assert abs(center(first[key][0]) - center(second[key][0])) < 0.5
+    for first, second in ((look(picture, 0.001), look(picture, 719.999)),
+                          (look(picture, 517.3), look(still, 0))):
+        for one, other in zip(first, second, strict=True):
+            assert "cursor" in one.names or abs(one.center - other.center) < 0.5
 
 
 def odd_engine(seed):
