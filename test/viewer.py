@@ -18,8 +18,14 @@ def numbers(text):
 
 
 @cache
+def paint(text):
+    """A hex color as [red, green, blue]. Any other paint, such as a pattern, stays as it is."""
+    return list(bytes.fromhex(text[1:])) if re.fullmatch("#[0-9a-f]{6}", text) else text
+
+
+@cache
 def key_frames(values):
-    return [numbers(frame) for frame in values.split(";")]
+    return [paint(frame) if frame.startswith("#") else numbers(frame) for frame in values.split(";")]
 
 
 def animated_value(animation, seconds):
@@ -65,7 +71,7 @@ def path_corners(path):
     return corners
 
 
-class Shape(namedtuple("Shape", "element names matrix opacity")):
+class Shape(namedtuple("Shape", "element names matrix opacity fill stroke")):
     """`names` has its tag, and the classes and #ids of it and of all that it's in.
 
     `matrix` holds the images of the two axes, and then the origin.
@@ -76,7 +82,8 @@ class Shape(namedtuple("Shape", "element names matrix opacity")):
         return origin + x * point.real + y * point.imag
 
     def size(self, name):
-        return float(self.element.get(name, 0))
+        text = self.element.get(name, "0")
+        return 1e9 if text == "100%" else float(text)
 
     @property
     def origin(self):
@@ -92,8 +99,29 @@ class Shape(namedtuple("Shape", "element names matrix opacity")):
         return self.on_screen(complex(self.size("cx"), self.size("cy")))
 
     @property
+    def anchor(self):
+        """Where a text is set."""
+        return self.on_screen(complex(self.size("x"), self.size("y")))
+
+    @property
+    def text(self):
+        return self.element.text
+
+    @property
     def corners(self):
-        return [self.on_screen(corner) for corner in path_corners(self.element.get("d"))]
+        if "rect" in self.names:
+            x, y, width, height = map(self.size, ("x", "y", "width", "height"))
+            own = [complex(x, y), complex(x + width, y),
+                   complex(x + width, y + height), complex(x, y + height)]
+        else:
+            own = path_corners(self.element.get("d"))
+        return [self.on_screen(corner) for corner in own]
+
+    def covers(self, point):
+        """Whether a point is in this rectangle."""
+        first, second, _, fourth = self.corners
+        return all(side and 0 <= ((point - first) / side).real < 1
+                   for side in (second - first, fourth - first))
 
 
 class Shapes(list):
@@ -108,6 +136,15 @@ class Shapes(list):
         assert len(found) == 1, f"{len(found)} shapes are named {names}"
         return found[0]
 
+    def saying(self, text):
+        found = [shape for shape in self.named("text") if shape.text == text]
+        assert len(found) == 1, f"{len(found)} texts say {text!r}"
+        return found[0]
+
+    def rectangle_at(self, point):
+        """The one that's painted last."""
+        return next(shape for shape in reversed(self.named("rect")) if shape.covers(point))
+
 
 class Picture:
     def __init__(self, path):
@@ -119,14 +156,18 @@ class Picture:
     def at(self, seconds):
         shapes = Shapes()
 
-        def visit(element, names, matrix, opacity):
+        def visit(element, names, matrix, opacity, fill, stroke):
             transforms = transforms_in(element.get("transform", ""))
             own_opacity = element.get("opacity", 1)
+            fill = paint(element.get("fill", "")) or fill
+            stroke = paint(element.get("stroke", "")) or stroke
             for child in element:
                 if child.get("attributeName") == "transform":
                     transforms = [(child.get("type"), animated_value(child, seconds))]
                 elif child.get("attributeName") == "opacity":
                     [own_opacity] = animated_value(child, seconds)
+                elif child.get("attributeName") == "fill":
+                    fill = animated_value(child, seconds)
             for kind, values in transforms:
                 matrix = transformed(matrix, kind, values)
             opacity *= float(own_opacity)
@@ -135,12 +176,12 @@ class Picture:
 
             if element.tag == "use":
                 link = element.get("href")
-                visit(self.by_id[link], names | {link}, matrix, opacity)
+                visit(self.by_id[link], names | {link}, matrix, opacity, fill, stroke)
             elif element.tag in ("svg", "g"):
                 for child in element:
-                    visit(child, names, matrix, opacity)
+                    visit(child, names, matrix, opacity, fill, stroke)
             elif element.tag not in ("title", "style", "defs", "animate", "animateTransform"):
-                shapes.append(Shape(element, names | {element.tag}, matrix, opacity))
+                shapes.append(Shape(element, names | {element.tag}, matrix, opacity, fill, stroke))
 
-        visit(self.root, frozenset(), (1, 1j, 0j), 1)
+        visit(self.root, frozenset(), (1, 1j, 0j), 1, None, None)
         return shapes

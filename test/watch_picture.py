@@ -15,6 +15,9 @@ from viewer import Picture
 
 SECONDS = 3.7
 
+# The textbook's strokes, from the spark on, each with the valve that's open during it.
+STROKES = {"burn": None, "expel": "exhaust", "draw in": "intake", "squeeze": None}
+
 
 def look(picture, degrees):
     return picture.at(degrees / 720 * SECONDS)
@@ -95,6 +98,75 @@ def check_sparks(picture, frames, number, cylinder, fires_at):
         assert valve_drop(parts, name) > 10 and valve_drop(parts, other) < 1e-9
 
 
+def stroke_at(phase):
+    """`phase` is in degrees since the spark."""
+    return list(STROKES)[int(phase % 720 // 180)]
+
+
+def read_legend(screen):
+    """Returns each stroke's color, from the swatch just before its name."""
+    legend = {name: screen.rectangle_at(screen.saying(name).anchor - 14 - 5j).fill for name in STROKES}
+    assert len({tuple(color) for color in legend.values()}) == 4, "two strokes look alike"
+    return legend
+
+
+def check_gas(parts, cylinder, phase, legend):
+    head, piston = parts.one("#spark", "path"), parts.one("#piston", "circle")
+    up = toward(cylinder["angle"]) * head.scale
+
+    def height(point):
+        return ((point - head.origin) / up).real
+
+    crown = max(height(corner) for part in parts.named("#piston", "path") for corner in part.corners)
+    gas = parts.rectangle_at(head.origin - up)
+    assert -5 < min(map(height, gas.corners)) - crown < 0, "the gas doesn't end at the piston"
+    wall = parts.named("rect")[0]
+    assert wall.covers(piston.center), "the piston is out of its cylinder"
+    for name in "intake", "exhaust":
+        assert min(map(height, parts.one(name).corners)) > crown, "the piston hits a valve"
+
+    # The charge glows while the spark shows, and each stroke's last 10° fade into the next one.
+    stroke = stroke_at(phase)
+    if phase % 720 > 30 and (phase % 180 < 170 or stroke == "squeeze"):
+        assert gas.fill == legend[stroke], f"the gas isn't colored for {stroke}"
+    assert (spark_brightness(parts) > 0) == (phase % 720 < 30), "the spark shows at the wrong time"
+    assert gas.opacity == 1
+
+
+def check_valves(parts, phase, legend):
+    stroke = stroke_at(phase)
+    flows = [port for port in parts.named("#port") if "#head" not in port.names and port.opacity > 0]
+    for name in "intake", "exhaust":
+        is_open = valve_drop(parts, name) > 1e-9
+        assert is_open == (name == STROKES[stroke]), f"the {name} valve is wrong for {stroke}"
+        stem = parts.one(name).corners[0]
+        colors = [flow.stroke for flow in flows if abs(flow.corners[0] - stem) < 25 * flow.scale]
+        assert colors == [legend[stroke]] * is_open, f"the flow doesn't match the {name} valve"
+
+
+def check_labels(screen, cylinders):
+    """Each number is over its own cylinder, and each row's caption is under its own crank."""
+    labels = screen.named("number")
+    assert len(labels) == len(cylinders)
+    captions = [shape for shape in screen.named("text") if shape.text.startswith("row ")]
+    cranks = {wheel.center for wheel in screen.named("wheel")}
+    assert len(captions) == (len(cranks) if len(cranks) > 1 else 0)
+    for number, cylinder in enumerate(cylinders, 1):
+        parts = parts_of(screen, number)
+        head, crank = parts.one("#spark", "path"), parts.one("pin").origin
+        offset = (labels.saying(str(number)).origin - head.origin) / toward(cylinder["angle"])
+        assert abs(offset / head.scale - 90) < 10, "a number isn't over its cylinder"
+        if captions:
+            below = [each for each in captions if abs(each.anchor.real - crank.real) < 1
+                     and each.anchor.imag > crank.imag]
+            row = int(cylinder.get("row", number))
+            assert below[0].text.removesuffix(" (front)") == f"row {row}"
+
+    rows = [int(caption.text.split()[1]) for caption in captions]
+    assert rows == sorted(rows)
+    assert all(("front" in caption.text) == (at == 0) for at, caption in enumerate(captions))
+
+
 def shake(cylinders, stroke, turned):
     """Minus the pistons' total acceleration, by differences."""
     def height(cylinder, degrees):
@@ -117,10 +189,15 @@ def check(description):
 
     times = [0.3 + 7.2 * at for at in range(100)]
     frames = [look(picture, time) for time in times]
+    legend = read_legend(frames[0])
+    check_labels(frames[0], cylinders)
     for number, cylinder in enumerate(cylinders, 1):
         check_sparks(picture, frames, number, cylinder, sparks[number])
         for time, screen in zip(times, frames):
-            check_linkage(parts_of(screen, number), cylinder, stroke, start + time)
+            parts, phase = parts_of(screen, number), time - sparks[number]
+            check_linkage(parts, cylinder, stroke, start + time)
+            check_gas(parts, cylinder, phase, legend)
+            check_valves(parts, phase, legend)
 
     one_piston = abs(shake(cylinders[:1], stroke, start))
     full_scale = max(one_piston, *(abs(shake(cylinders, stroke, at / 2)) for at in range(720)))
