@@ -11,7 +11,7 @@ import re
 import subprocess
 from pathlib import Path
 
-from viewer import Picture
+from viewer import Picture, Shapes
 
 SECONDS = 3.7
 
@@ -167,6 +167,62 @@ def check_labels(screen, cylinders):
     assert all(("front" in caption.text) == (at == 0) for at, caption in enumerate(captions))
 
 
+def degrees_text(degrees):
+    return f"{round(degrees, 3):g}°"
+
+
+def check_strip(frames, times, sparks, legend):
+    """Reads the strip by its own axis and lane names, and compares it with the cylinders' sparks."""
+    screen = frames[0]
+    top, bottom = (corner.imag for corner in screen.one("cursor").corners)
+    texts = Shapes(text for text in screen.named("text") if text.anchor.imag > top)
+    axis = Shapes(text for text in texts if text.anchor.imag > bottom)
+    left, right = (axis.saying(text).anchor.real for text in ("0°", "720°"))
+
+    def x_of(time):
+        return left + (right - left) * time / 720
+
+    def has_sparks(y, expected):
+        xs = sorted(burst.origin.real for burst in screen.named("#burst")
+                    if abs(burst.origin.imag - y) < 8)
+        return len(xs) == len(expected) and all(abs(x - x_of(time)) < 0.02
+                                                for x, time in zip(xs, expected))
+
+    assert all(abs(text.anchor.real - x_of(float(text.text[:-1]))) < 0.02 for text in axis)
+    for time, frame in zip(times, frames):
+        assert all(abs(corner.real - x_of(time)) < 0.02 for corner in frame.one("cursor").corners)
+
+    order = sorted(sparks, key=lambda number: (sparks[number], number))
+    names = sorted((text for text in texts if text.anchor.real < left), key=lambda text: text.anchor.imag)
+    assert [name.text for name in names] == ["sparks", *map(str, order)], "a lane has the wrong name"
+    assert len(screen.named("#burst")) == 2 * len(sparks)
+
+    top_lane, *lanes = (name.anchor.imag - 5 for name in names)
+    for number, y in zip(order, lanes):
+        assert has_sparks(y, [sparks[number]]), "a lane's spark is at the wrong time"
+        edges = [sparks[number] + 180 * at + side for at in range(4) for side in (-0.05, 0.05)]
+        for time in times + edges:
+            color = screen.rectangle_at(complex(x_of(time % 720), y)).fill
+            assert color == legend[stroke_at(time - sparks[number])], "a lane shows the wrong stroke"
+
+    # Along the top, any gap that's wide enough is labeled at its middle.
+    starts = [sparks[number] for number in order]
+    assert has_sparks(top_lane, starts), "the top lane's sparks are at the wrong times"
+    labels = [text for text in texts if text.anchor.real > left and text.anchor.imag < top_lane]
+    for start, end in zip(starts, starts[1:] + [720]):
+        within = [label for label in labels if x_of(start) < label.anchor.real < x_of(end)]
+        assert len(within) == 1 or (end - start < 30 and not within)
+        for label in within:
+            assert label.text == degrees_text(end - start), "a gap has the wrong label"
+            assert abs(label.anchor.real - x_of((start + end) / 2)) < 0.02
+
+
+def check_heading(screen, sparks):
+    order = "-".join("+".join(str(number) for number in sorted(sparks) if sparks[number] == time)
+                     for time in sorted(set(sparks.values())))
+    assert screen.named("text")[1].text.startswith(f"Firing order {order}, ")
+
+
 def shake(cylinders, stroke, turned):
     """Minus the pistons' total acceleration, by differences."""
     def height(cylinder, degrees):
@@ -190,7 +246,9 @@ def check(description):
     times = [0.3 + 7.2 * at for at in range(100)]
     frames = [look(picture, time) for time in times]
     legend = read_legend(frames[0])
+    check_heading(frames[0], sparks)
     check_labels(frames[0], cylinders)
+    check_strip(frames, times, sparks, legend)
     for number, cylinder in enumerate(cylinders, 1):
         check_sparks(picture, frames, number, cylinder, sparks[number])
         for time, screen in zip(times, frames):
