@@ -113,6 +113,8 @@ class Shape(namedtuple("Shape", "element names matrix opacity fill stroke")):
             x, y, width, height = map(self.size, ("x", "y", "width", "height"))
             own = [complex(x, y), complex(x + width, y),
                    complex(x + width, y + height), complex(x, y + height)]
+        elif "polyline" in self.names:
+            own = [complex(*numbers(pair)) for pair in self.element.get("points").split()]
         else:
             own = path_corners(self.element.get("d"))
         return [self.on_screen(corner) for corner in own]

@@ -4,13 +4,13 @@
 It looks between key frames too, and knows nothing of the program but its classes and ids.
 """
 import cmath
-import math
 import os
 import random
 import re
 import subprocess
 from pathlib import Path
 
+from textbook import Engine, toward
 from viewer import Picture, Shapes
 
 SECONDS = 3.7
@@ -21,10 +21,6 @@ STROKES = {"burn": None, "expel": "exhaust", "draw in": "intake", "squeeze": Non
 
 def look(picture, degrees):
     return picture.at(degrees / 720 * SECONDS)
-
-
-def toward(degrees):
-    return cmath.rect(1, math.radians(degrees - 90))
 
 
 def draw(description, *options):
@@ -159,8 +155,7 @@ def check_labels(screen, cylinders):
         if captions:
             below = [each for each in captions if abs(each.anchor.real - crank.real) < 1
                      and each.anchor.imag > crank.imag]
-            row = int(cylinder.get("row", number))
-            assert below[0].text.removesuffix(" (front)") == f"row {row}"
+            assert below[0].text.removesuffix(" (front)") == f"row {cylinder['row']:g}"
 
     rows = [int(caption.text.split()[1]) for caption in captions]
     assert rows == sorted(rows)
@@ -223,23 +218,36 @@ def check_heading(screen, sparks):
     assert screen.named("text")[1].text.startswith(f"Firing order {order}, ")
 
 
-def shake(cylinders, stroke, turned):
-    """Minus the pistons' total acceleration, by differences."""
-    def height(cylinder, degrees):
-        angle = math.radians(cylinder["crank"] + degrees - cylinder["angle"])
-        arm = stroke / 2
-        return arm * math.cos(angle) + math.sqrt(cylinder["rod"] ** 2 - (arm * math.sin(angle)) ** 2)
+def check_dial(frames, times, title, unit, vector_at, yardstick):
+    """`vector_at` a time is what the dial should show, and `yardstick` what its ring stands for."""
+    screen = frames[0]
+    heading = screen.saying(title)
+    card = screen.rectangle_at(heading.anchor)
+    face = Shapes(shape for shape in screen if card.covers(shape.origin))
+    center = face.one("ring").center
+    radius = abs(face.one("rule").corners[0] - center)
+    peak = max(abs(vector_at(at / 4)) for at in range(1440))
+    full_scale = max(peak, yardstick)
 
-    return sum(toward(each["angle"])
-               * (2 * height(each, turned) - height(each, turned - 0.1) - height(each, turned + 0.1))
-               for each in cylinders)
+    [label] = [text.text for text in face.named("text") if text.text.startswith("up to ")]
+    shown = float(re.fullmatch(rf"up to (\S+) {unit}", label)[1].replace(",", ""))
+    assert abs(shown - peak) < 0.05 + full_scale / 10_000, f"{title} has the wrong peak"
+    assert abs(face.one("ring").size("r") / radius - yardstick / full_scale) < 0.001
+
+    def is_at(point, time, margin):
+        return abs((point - center) / radius - vector_at(time) / full_scale) < margin
+
+    trace = face.one("polyline").corners
+    assert all(is_at(point, 360 * at / (len(trace) - 1), 0.001) for at, point in enumerate(trace))
+    for time, frame in zip(times, frames):
+        [arrow] = [each for each in frame.named("arrow") if each.origin == center]
+        tip = max(arrow.corners, key=lambda corner: abs(corner - center))
+        assert is_at(tip, time, 0.02), f"the {title} arrow is wrong"
 
 
 def check(description):
-    stroke = float(re.search(r"^stroke (\S+)", description, re.MULTILINE)[1])
-    cylinders = [{key: float(value) for key, value in re.findall(r"(\w+)=(\S+)", line)}
-                 for line in description.splitlines() if line.startswith("cylinder")]
-    start = cylinders[0]["angle"] - cylinders[0]["crank"]
+    engine = Engine(description)
+    cylinders = engine.cylinders
     picture, sparks = draw(description)
     assert sorted(sparks) == list(range(1, len(cylinders) + 1))
 
@@ -253,15 +261,13 @@ def check(description):
         check_sparks(picture, frames, number, cylinder, sparks[number])
         for time, screen in zip(times, frames):
             parts, phase = parts_of(screen, number), time - sparks[number]
-            check_linkage(parts, cylinder, stroke, start + time)
+            check_linkage(parts, cylinder, engine.stroke, engine.start + time)
             check_gas(parts, cylinder, phase, legend)
             check_valves(parts, phase, legend)
 
-    one_piston = abs(shake(cylinders[:1], stroke, start))
-    full_scale = max(one_piston, *(abs(shake(cylinders, stroke, at / 2)) for at in range(720)))
-    for time, screen in zip(times, frames):
-        arrow = -screen.named("arrow")[0].matrix[1]
-        assert abs(arrow - shake(cylinders, stroke, start + time) / full_scale) < 0.02
+    one_piston = abs(engine.push(cylinders[0], 0))
+    check_dial(frames, times, "Shake", "N", engine.force, one_piston)
+    check_dial(frames, times, "Rocking", "Nm", engine.rocking, one_piston * engine.spacing / 1000)
 
     # The loop has no jump in it, and a still is the same as that moment of the loop.
     still, _ = draw(description, "--still", "517.3")

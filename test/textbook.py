@@ -1,0 +1,49 @@
+"""An engine's motion and shake, worked out from its description alone, as README.md explains it.
+
+Vectors are complex numbers, as on screen, where y points down. Times are in degrees.
+"""
+import cmath
+import math
+import re
+
+
+def toward(degrees):
+    return cmath.rect(1, math.radians(degrees - 90))
+
+
+class Engine:
+    def __init__(self, description):
+        def setting(name, default=None):
+            found = re.search(rf"^{name} (\S+)", description, re.MULTILINE)
+            return float(found[1]) if found else default
+
+        self.stroke, self.spacing = setting("stroke"), setting("spacing", 100)
+        self.grams, self.rpm = setting("piston", 500), setting("rpm", 3000)
+        lines = [line for line in description.splitlines() if line.startswith("cylinder")]
+        self.cylinders = [
+            {"row": number} | {key: float(value) for key, value in re.findall(r"(\w+)=(\S+)", line)}
+            for number, line in enumerate(lines, 1)]
+
+        # How far the crank has turned from its described position when cylinder 1 fires.
+        self.start = self.cylinders[0]["angle"] - self.cylinders[0]["crank"]
+
+    def height(self, cylinder, time):
+        angle = math.radians(cylinder["crank"] + self.start + time - cylinder["angle"])
+        arm = self.stroke / 2
+        return arm * math.cos(angle) + math.sqrt(cylinder["rod"] ** 2 - (arm * math.sin(angle)) ** 2)
+
+    def push(self, cylinder, time):
+        """Minus a piston's mass times its acceleration, in newtons, by differences."""
+        step = 0.01
+        before, now, after = (self.height(cylinder, time + at * step) / 1000 for at in (-1, 0, 1))
+        seconds = step / 360 * 60 / self.rpm
+        return toward(cylinder["angle"]) * self.grams / 1000 * (2 * now - before - after) / seconds ** 2
+
+    def force(self, time):
+        return sum(self.push(cylinder, time) for cylinder in self.cylinders)
+
+    def rocking(self, time):
+        rows = [cylinder["row"] for cylinder in self.cylinders]
+        middle = (min(rows) + max(rows)) / 2
+        return sum(self.push(cylinder, time) * (middle - cylinder["row"]) * self.spacing / 1000
+                   for cylinder in self.cylinders)
