@@ -1,14 +1,21 @@
-"""An engine's motion and shake, worked out from its description alone, as README.md explains it.
+"""An engine's timings, motion and shake, worked out from its description alone, as README.md explains it.
 
 Vectors are complex numbers, as on screen, where y points down. Times are in degrees.
 """
 import cmath
 import math
 import re
+from itertools import product
 
 
 def toward(degrees):
     return cmath.rect(1, math.radians(degrees - 90))
+
+
+def unevenness(timing):
+    """The sum of the squared gaps between sparks, exactly, in thousandths of a degree."""
+    times = sorted(round(time * 1000) % 720_000 for time in timing)
+    return sum((end - start) ** 2 for start, end in zip(times, times[1:] + [times[0] + 720_000]))
 
 
 class Engine:
@@ -26,6 +33,11 @@ class Engine:
 
         # How far the crank has turned from its described position when cylinder 1 fires.
         self.start = self.cylinders[0]["angle"] - self.cylinders[0]["crank"]
+
+    def timings(self):
+        """Every way to fire each cylinder at one of its two tops."""
+        tops = [cylinder["angle"] - cylinder["crank"] - self.start for cylinder in self.cylinders]
+        return product(*[(top, top + 360) for top in tops])
 
     def height(self, cylinder, time):
         angle = math.radians(cylinder["crank"] + self.start + time - cylinder["angle"])

@@ -8,10 +8,11 @@ import os
 import random
 import re
 import subprocess
+from itertools import permutations
 from pathlib import Path
 
-from textbook import Engine, toward
-from viewer import Picture, Shapes
+from textbook import Engine, toward, unevenness
+from viewer import Picture, Shapes, numbers
 
 SECONDS = 3.7
 
@@ -44,6 +45,10 @@ def runs_between(shape, start, end, margin):
                for half, point in ((near, start), (far, end)))
 
 
+def rod_length(parts):
+    return abs(parts.one("big-end").center - parts.one("#piston", "circle").center)
+
+
 def check_linkage(parts, cylinder, stroke, turned):
     crank, pin = parts.one("pin").origin, parts.one("pin").center
     piston, big_end = parts.one("#piston", "circle").center, parts.one("big-end").center
@@ -52,10 +57,11 @@ def check_linkage(parts, cylinder, stroke, turned):
     assert runs_between(parts.one("arm"), crank, pin, arm / 1000), "the crank's arm misses its pin"
     for part in piston, parts.one("#spark", "path").origin:
         height = (part - crank) / toward(cylinder["angle"])
-        assert height.real > 0 and abs(height.imag) < arm / 1000, "a part is off the cylinder's axis"
+        assert max(-height.real, abs(height.imag)) < arm / 1000, "a part is off the cylinder's axis"
 
-    rod = abs(big_end - piston)
-    assert abs(rod / arm - 2 * cylinder["rod"] / stroke) < 0.001, "the rod changed length"
+    # An arm is 40 units or more, rounded to hundredths, which shows in a very long rod's ratio.
+    ratio = 2 * cylinder["rod"] / stroke
+    assert abs(rod_length(parts) / arm - ratio) < max(0.001, ratio / 7000), "the rod is out of scale"
     assert abs(big_end - pin) < arm / 100, "the rod left its crank pin"
     small_end, _ = parts.named("rod", "circle")
     assert abs(small_end.center - piston) < arm / 1000, "the rod left its piston"
@@ -245,22 +251,48 @@ def check_dial(frames, times, title, unit, vector_at, yardstick):
         assert is_at(tip, time, 0.02), f"the {title} arrow is wrong"
 
 
+def check_layout(picture, screen, cylinders):
+    """Nothing is cut off, and no cylinder is drawn over another."""
+    _, _, width, height = numbers(picture.root.get("viewBox"))
+    walls = [parts_of(screen, number).named("rect")[0] for number in range(1, len(cylinders) + 1)]
+    cards = screen.named("card")
+    points = [corner for shape in walls + cards for corner in shape.corners]
+    points += [text.anchor for text in screen.named("text")]
+    assert all(0 < point.real < width and 0 < point.imag < height for point in points), "it's cut off"
+    for one, other in permutations(walls + cards, 2):
+        middle = sum(one.corners) / 4
+        assert not any(other.covers(corner + (middle - corner) / 100) for corner in one.corners), \
+            "two parts overlap"
+
+
 def check(description):
     engine = Engine(description)
     cylinders = engine.cylinders
     picture, sparks = draw(description)
     assert sorted(sparks) == list(range(1, len(cylinders) + 1))
+    assert unevenness(sparks.values()) == min(map(unevenness, engine.timings()))
 
     times = [0.3 + 7.2 * at for at in range(100)]
     frames = [look(picture, time) for time in times]
+    for number, cylinder in enumerate(cylinders, 1):
+        check_sparks(picture, frames, number, cylinder, sparks[number])
+
+    # The same rules hold for a still picture.
+    for time in 517.3, -100.7, sparks[len(sparks)] + 5.3:
+        still, _ = draw(description, "--still", f"{time:.3f}")
+        times.append(time % 720)
+        frames.append(look(still, 0))
+
     legend = read_legend(frames[0])
+    check_layout(picture, frames[0], cylinders)
     check_heading(frames[0], sparks)
     check_labels(frames[0], cylinders)
     check_strip(frames, times, sparks, legend)
     for number, cylinder in enumerate(cylinders, 1):
-        check_sparks(picture, frames, number, cylinder, sparks[number])
+        length = rod_length(parts_of(frames[0], number))
         for time, screen in zip(times, frames):
             parts, phase = parts_of(screen, number), time - sparks[number]
+            assert abs(rod_length(parts) - length) < 1e-9, "the rod changed length"
             check_linkage(parts, cylinder, engine.stroke, engine.start + time)
             check_gas(parts, cylinder, phase, legend)
             check_valves(parts, phase, legend)
@@ -284,8 +316,28 @@ def odd_engine(seed):
         f" rod={rng.uniform(50, 250):.1f} row={rng.randint(1, 3)}\n" for _ in range(seed))
 
 
+def extreme_engine(settings, *cylinders):
+    return settings + "\n" + "".join(
+        "cylinder angle={} crank={} rod={} row={}\n".format(*each) for each in cylinders)
+
+
+EXTREMES = [
+    # Rods that only just let the crank turn, and one that's far longer than its neighbor.
+    extreme_engine("stroke 80", (0, 0, 41, 1), (180, 200, 42, 2)),
+    extreme_engine("stroke 80", (10, 0, 4000, 1), (-70, 100, 100, 1)),
+    # Cylinders that fire together, and share both a row and a direction.
+    extreme_engine("stroke 80", *[(180, 7, 150, 5)] * 4),
+    # A V that only fits with a narrower bore, and one that's too narrow for that.
+    extreme_engine("stroke 80", (14, 0, 150, 9), (-14, 0, 150, 9), (5, 90, 150, 2), (-5, 90, 150, 2)),
+    # A model airplane's engine, and a ship's.
+    extreme_engine("stroke 9.5\npiston 2.5\nrpm 24000\nspacing 14", (0, 0, 17, 1), (0, 180, 17, 2)),
+    extreme_engine("stroke 2500\npiston 5500000\nrpm 102\nspacing 1680",
+                   *[(0, 72 * at, 3000, at + 1) for at in range(5)]),
+]
+
 examples = sorted((Path(__file__).resolve().parent.parent / "examples").glob("*.engine"))
 assert examples
-for text in [path.read_text(encoding="utf-8") for path in examples] + [odd_engine(n) for n in (2, 5, 8)]:
+texts = [path.read_text(encoding="utf-8") for path in examples]
+for text in texts + [odd_engine(n) for n in (2, 5, 8)] + EXTREMES:
     print(text, flush=True)
     check(text)
