@@ -28,6 +28,8 @@
   has no master rod.
 - The crank turns at a steady speed. Peaks are sampled every quarter of a degree, and also at the
   spike of any rod that's shorter than the stroke.
+- A rod that's barely longer than half the stroke gives the arrows more key frames, so that they
+  follow its spike. They're never closer than a hundredth of a degree.
 - A dial's edge is the larger of its peak and its dashed ring, so a tiny shake looks tiny.
 - Rods are drawn to scale with the stroke. The bore isn't given, and is drawn to fit. Cylinders of
   one row that would still overlap are drawn in separate slices.

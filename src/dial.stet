@@ -7,8 +7,9 @@ import ./report { measure }
 
 pub const size = 294.0
 const radius = 100.0  // also the length of the arrow's shape
-const rhythm = Rhythm { from: 0, period: turn, step: 2 * degree }
-const frame_count = rhythm.period / rhythm.step + 1
+
+// The steps between key frames to choose from. The finest suits any rod on a stroke of up to 3 m.
+const steps = [2 * degree, degree, degree / 2, degree / 5, degree / 10, degree / 20, degree / 100]
 
 // The dashed ring is at `yardstick`. It's always on the dial, so that a shake which is next to
 // nothing isn't blown up to fill it.
@@ -19,6 +20,7 @@ pub data Dial {
   peak: F64,
   yardstick: F64,
   yardstick_label: Text,
+  spike_width: F64,  // how many degrees the shake's sharpest spike reaches to each side
 }
 
 // `length` is in radii, and is negative if the arrow points the opposite way to `degrees`.
@@ -26,6 +28,8 @@ data Pose { degrees: F64, length: F64 }
 
 pub fn Dial.draw(self, player: Player, vector_at: fn(Int) -> Vec2<F64>) -> Html {
   full_scale = max(@peak, @yardstick)
+  rhythm = rhythm_for(@spike_width)
+  frame_count = rhythm.period / rhythm.step + 1
   tips = List.filled_by(frame_count, at => vector_at(at * rhythm.step).scale(1 / full_scale))
   trace = tips.map(tip => "{number(tip.x * radius)},{number(-tip.y * radius)}").join(" ")
   face: Html = """
@@ -33,7 +37,7 @@ pub fn Dial.draw(self, player: Player, vector_at: fn(Int) -> Vec2<F64>) -> Html 
     <path class='rule' d='M{-radius} 0H{radius}M0 {-radius}V{radius}' opacity='.5'/>
     <circle class='ring' r='{number(radius * @yardstick / full_scale)}'/>
     <polyline points='{trace}' fill='none' stroke='{@color}' stroke-width='2' opacity='.5'/>
-    <g fill='{@color}'>{arrow(player, tips, time => vector_at(time).scale(1 / full_scale))}
+    <g fill='{@color}'>{arrow(player, rhythm, tips, time => vector_at(time).scale(1 / full_scale))}
     <circle r='4'/></g>
     """
   """
@@ -45,7 +49,13 @@ pub fn Dial.draw(self, player: Player, vector_at: fn(Int) -> Vec2<F64>) -> Html 
     """
 }
 
-fn arrow(player: Player, tips: [Vec2<F64>], tip_at: fn(Int) -> Vec2<F64>) -> Html {
+// With six key frames on each side of a spike, the arrow stays within about 1% of the shake.
+fn rhythm_for(spike_width: F64) -> Rhythm {
+  step = steps.first_where(step => 6 * F64(step) <= spike_width * F64(degree))
+  Rhythm { from: 0, period: turn, step: step else steps[steps.size - 1] }
+}
+
+fn arrow(player: Player, rhythm: Rhythm, tips: [Vec2<F64>], tip_at: fn(Int) -> Vec2<F64>) -> Html {
   var headings = List<F64>()
   for tip in tips {
     headings.push(pose_near(headings.last() else 0, tip).degrees)

@@ -20,8 +20,13 @@ test "a shake that's next to nothing is drawn as next to nothing" {
     peak: 0.01,
     yardstick: 2000,
     yardstick_label: "",
+    spike_width: 90,
   }
 
   drawing = dial.draw(Player { start: 0, loop_seconds: none }, _ => vec2(0.0, 0.01))
   expect drawing.text().contains("<g transform='scale(0)'><use class='arrow'")
+}
+
+test "only a sharp spike gets more key frames" {
+  expect [200.0, 12, 11, 0.4, 0].map(width => rhythm_for(width).step) == [2000, 2000, 1000, 50, 10]
 }

@@ -1,5 +1,5 @@
 // One crank arm, rod and piston. `turned` is how far the crank is past the piston's top.
-import ./angles { radians }
+import ./angles { half_turn, radians }
 import ./engine { Cylinder, Engine }
 
 // The two lengths may be in any unit, and the methods answer in that unit.
@@ -24,6 +24,10 @@ pub fn Linkage.acceleration(self, turned: Int) -> F64 {
   rise = @rise(turned)
   -along - (along * along - across * across) / rise - (along * across).powi(2) / rise.powi(3)
 }
+
+// The acceleration has a spike where the crank is square to the cylinder, which gets sharper as the
+// rod gets shorter. This is about how many degrees it reaches to each side.
+pub fn Linkage.spike_width(self) -> F64 { (@rise(half_turn / 2) / @arm).to_degrees() }
 
 // How far the rod reaches along the cylinder's axis. This is Pythagoras, arranged so that rounding
 // can't bring it to zero when the rod is barely longer than the arm.

@@ -57,6 +57,7 @@ fn fitted(line: Str, usual_size: F64) -> Text {
 fn dials(engine: Engine, player: Player) -> Html {
   model = shake.Model(engine)
   peak = model.peak()
+  spike_width = model.narrowest_spike()
   force = Dial {
     title: "Shake",
     unit: "N",
@@ -64,6 +65,7 @@ fn dials(engine: Engine, player: Player) -> Html {
     peak: peak.force,
     yardstick: model.one_piston(),
     yardstick_label: "one piston at {report.rpm_text(engine)}",
+    spike_width,
   }.draw(player, time => model.at(time).force)
 
   rocking = Dial {
@@ -73,6 +75,7 @@ fn dials(engine: Engine, player: Player) -> Html {
     peak: peak.rocking,
     yardstick: model.one_piston() * F64(engine.row_spacing) / 1000,
     yardstick_label: "one piston, a row off center",
+    spike_width,
   }.draw(player, time => model.at(time).rocking)
 
   "{force}{place(0, dial.size + gutter, rocking)}"

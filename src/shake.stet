@@ -53,6 +53,16 @@ pub fn Model.peak(self, part: Part = :whole) -> Peak {
 // The force of cylinder 1's piston at its top, as a yardstick for the leftover shake.
 pub fn Model.one_piston(self) -> F64 { @push(@engine.cylinders[0], 0, :whole).length() }
 
+// How many degrees the sharpest of the pistons' spikes reaches to each side.
+pub fn Model.narrowest_spike(self) -> F64 {
+  var width = F64.infinity()
+  for cylinder in @engine.cylinders {
+    width = min(width, linkage.in_millimeters(@engine, cylinder).spike_width())
+  }
+
+  width
+}
+
 // The pistons move alike in both turns, so one is enough. A rod that's shorter than the stroke
 // gives a spike when the crank is square to its cylinder, which may be too narrow for even steps.
 fn Model.sample_times(self) -> Set<Int> {

@@ -34,10 +34,17 @@ class Engine:
         # How far the crank has turned from its described position when cylinder 1 fires.
         self.start = self.cylinders[0]["angle"] - self.cylinders[0]["crank"]
 
+    def top(self, cylinder):
+        return cylinder["angle"] - cylinder["crank"] - self.start
+
     def timings(self):
         """Every way to fire each cylinder at one of its two tops."""
-        tops = [cylinder["angle"] - cylinder["crank"] - self.start for cylinder in self.cylinders]
-        return product(*[(top, top + 360) for top in tops])
+        return product(*[(top, top + 360) for top in map(self.top, self.cylinders)])
+
+    def spikes(self):
+        """A short rod jerks its piston whenever the crank is square to the cylinder."""
+        return [self.top(cylinder) + side for cylinder in self.cylinders for side in (90, 270)
+                if cylinder["rod"] < self.stroke]
 
     def height(self, cylinder, time):
         angle = math.radians(cylinder["crank"] + self.start + time - cylinder["angle"])
@@ -46,7 +53,7 @@ class Engine:
 
     def push(self, cylinder, time):
         """Minus a piston's mass times its acceleration, in newtons, by differences."""
-        step = 0.01
+        step = 0.002
         before, now, after = (self.height(cylinder, time + at * step) / 1000 for at in (-1, 0, 1))
         seconds = step / 360 * 60 / self.rpm
         return toward(cylinder["angle"]) * self.grams / 1000 * (2 * now - before - after) / seconds ** 2

@@ -233,6 +233,7 @@ def check_dial(frames, times, title, unit, vector_at, yardstick):
     center = face.one("ring").center
     radius = abs(face.one("rule").corners[0] - center)
     peak = max(abs(vector_at(at / 4)) for at in range(1440))
+    peak = max(peak, *(abs(vector_at(time)) for time in times))
     full_scale = max(peak, yardstick)
 
     [label] = [text.text for text in face.named("text") if text.text.startswith("up to ")]
@@ -276,6 +277,11 @@ def check(description):
     frames = [look(picture, time) for time in times]
     for number, cylinder in enumerate(cylinders, 1):
         check_sparks(picture, frames, number, cylinder, sparks[number])
+
+    for time in engine.spikes():
+        for near in time - 0.83, time, time + 0.21:
+            times.append(near % 720)
+            frames.append(look(picture, near))
 
     # The same rules hold for a still picture.
     for time in 517.3, -100.7, sparks[len(sparks)] + 5.3:
@@ -324,6 +330,8 @@ def extreme_engine(settings, *cylinders):
 EXTREMES = [
     # Rods that only just let the crank turn, and one that's far longer than its neighbor.
     extreme_engine("stroke 80", (0, 0, 41, 1), (180, 200, 42, 2)),
+    extreme_engine("stroke 80", (0, 0, 40.1, 1), (90, 33.3, 40.1, 2)),
+    extreme_engine("stroke 80", (0, 0, 150, 1), (90, 33.3, 40.001, 2)),
     extreme_engine("stroke 80", (10, 0, 4000, 1), (-70, 100, 100, 1)),
     # Cylinders that fire together, and share both a row and a direction.
     extreme_engine("stroke 80", *[(180, 7, 150, 5)] * 4),
