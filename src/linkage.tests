@@ -1,4 +1,4 @@
-import ./angles { TurnAngle }
+import ./angles { TurnAngle, radians }
 
 // How much longer than a 40 mm arm the rod is, in thousandths of a millimeter.
 type Spare = Int where 1 <= it <= 1_000_000
@@ -23,4 +23,20 @@ test "the acceleration is how the height bends" (spare: Spare, turned: TurnAngle
   linkage = Linkage { arm: 40, rod: 41 + F64(spare) / 1000 }
   bend = linkage.height(turned - 10) - 2 * linkage.height(turned) + linkage.height(turned + 10)
   expect (bend / radians(10).powi(2) - linkage.acceleration(turned)).abs() < 0.001
+}
+
+test "the shortest and longest lengths that a description can give all make a linkage" {
+  most = Int.max_value()
+  (stroke, rod) = each((1, 1), (1, most), (most, most), (most, most / 2 + 1))
+  cylinder = Cylinder { angle: 0, crank: 0, rod: engine.Number.units(rod), row: 1 }
+  motor = Engine {
+    name: "",
+    stroke: engine.Number.units(stroke),
+    piston_mass: 1,
+    rpm: 1,
+    row_spacing: 1,
+    cylinders: [cylinder],
+  }
+
+  expect in_millimeters(motor, cylinder).acceleration(90_000).is_finite()
 }
