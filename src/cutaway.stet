@@ -90,10 +90,17 @@ fn arm_to_join(engine: Engine, slice: Slice, cylinder: Cylinder) -> F64 {
 }
 
 fn rod_ratio(engine: Engine, cylinder: Cylinder) -> F64 {
-  2 * F64(cylinder.rod) / F64(engine.stroke)
+  2 * F64(cylinder.rod.units) / F64(engine.stroke.units)
 }
 
 fn drawn_linkage(engine: Engine, cylinder: Cylinder, arm: F64) -> Linkage {
+  require usual_arm <= arm <= longest_arm
+
+  // The rod is drawn to scale: it's to the stroke on screen as it is to the described one.
+  claim result.arm == arm
+  claim (result.rod * F64(engine.stroke.units) - 2 * arm * F64(cylinder.rod.units)).abs()
+    <= 1e-12 * arm * F64(cylinder.rod.units)
+
   Linkage { arm, rod: arm * rod_ratio(engine, cylinder) }
 }
 

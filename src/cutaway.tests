@@ -27,3 +27,15 @@ test "any engine can be drawn, with every cylinder in it once" (engine: Engine) 
     expect drawing.text().count(part) == engine.cylinders.size
   }
 }
+
+test "the shortest and longest rods that a description can give are drawn" {
+  (stroke, rod) = each(
+    ("0.001", "0.001"),
+    ("0.001", "9223372036854775.807"),
+    ("9223372036854775.807", "4611686018427387.904"),
+  )
+  cylinders = [0, 180].map(angle => "cylinder angle={angle} crank=0 rod={rod} row=1").join("\n")
+  engine = description.parse("stroke {stroke}\n{cylinders}")
+  (drawing, _) = draw(engine, [0, 180_000], Player { start: 0, loop_seconds: 4 }, 1000)
+  expect drawing.text().count("class='rod'") == 2
+}

@@ -46,6 +46,8 @@ pub fn Drawing.housing(self) -> Html {
 
 // The rod is one rigid shape that swings from the piston's pin, so it can't stretch between frames.
 pub fn Drawing.piston_and_rod(self) -> Html {
+  claim before Player.animate(_, property, _, _, _) { property is :rotate | :translate }
+
   length = number(@linkage.rod)
   rod: Html = """
     <g class='rod'><path d='M-6 0L-9 {length}H9L6 0z'/><circle r='11'/>

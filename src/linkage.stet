@@ -41,6 +41,14 @@ fn Linkage.height_over(self, pin: OnCircle) -> F64 {
 
 // How many degrees the rod leans from the cylinder's axis, toward the side that the pin is on.
 pub fn Linkage.lean(self, turned: Int) -> F64 {
+  // A rod that hangs from the piston at this angle ends on the crank pin.
+  tested claim {
+    lean = result.to_radians()
+    across = @rod * lean.sin() - @arm * on_circle(turned).sin
+    along = @height(turned) - @rod * lean.cos() - @arm * on_circle(turned).cos
+    across.hypot(along) <= 1e-12 * @rod
+  }
+
   pin = on_circle(turned)
   (@arm * pin.sin).atan2(@rise(pin)).to_degrees()
 }
