@@ -9,6 +9,7 @@ pub type Refusal = impossible(best: Timing) | less_even(asked: Timing, best: Tim
 pub fn choose(engine: Engine) -> Timing {
   claim if engine.order is none { succeeds }
   claim if succeeds { is_allowed(engine.tops(), result) }
+  claim if succeeds { result[0] == 0 }  // Times are counted from cylinder 1's spark.
   claim if succeeds {
     every other: Timing {
       if is_allowed(engine.tops(), other) {
@@ -28,6 +29,7 @@ pub fn choose(engine: Engine) -> Timing {
 // Returns the most even timing that fires in this order, or none if the crank doesn't allow it.
 fn timing_for(tops: [TurnAngle], order: Order) -> Timing? {
   claim if result is some(timing) { is_allowed(tops, timing) }
+  claim if result is some(timing) { tops.is_empty() or timing[0] == tops[0] }
 
   gaps = try gaps_for(tops, order)
   var times = List.filled(tops.size, 0), time = 0

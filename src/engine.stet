@@ -1,6 +1,6 @@
 // An engine as it's seen from the front. Directions are clockwise from straight up, and the crank
 // turns clockwise. Time is the angle that the crank has turned since cylinder 1 was at its top.
-import ./angles { TurnAngle, turn, within_turn }
+import ./angles { CycleAngle, TurnAngle, turn, within_turn }
 
 // A length in millimeters, a mass in grams or a speed in turns a minute.
 pub type Amount = Number where it > 0
@@ -40,6 +40,15 @@ pub fn can_turn(rod: Amount, stroke: Amount) -> Bool {
 pub fn Engine.pin_direction(self, cylinder: Cylinder, time: Int) -> TurnAngle {
   first = @cylinders[0]
   within_turn(cylinder.crank + first.angle - first.crank + within_turn(time))
+}
+
+// The other claims lean on `pin_direction`, so these pin it down: the crank keeps its described
+// shape, turns clockwise with time, and has cylinder 1 at its top at time 0.
+pub proof fn crank_turns_as_one(engine: Engine, one: Cylinder, other: Cylinder, time: CycleAngle) {
+  claim (engine.pin_direction(one, time) - engine.pin_direction(other, time)).floor_mod(turn)
+    == (one.crank - other.crank).floor_mod(turn)
+  claim engine.pin_direction(one, time) == (engine.pin_direction(one, 0) + time) % turn
+  claim engine.pin_direction(engine.cylinders[0], 0) == engine.cylinders[0].angle
 }
 
 // When a piston is at the top of its cylinder, which happens once in each turn.

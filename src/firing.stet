@@ -44,6 +44,7 @@ pub spec fn square(x: Int) -> Int { x * x }
 pub fn most_even(tops: [TurnAngle]) -> Timing {
   require tops.size >= 1
   claim is_allowed(tops, result)
+  claim if tops[0] == 0 { result[0] == 0 }
   claim every other: Timing {
     if is_allowed(tops, other) {
       squared_gaps(result.sorted()) <= squared_gaps(other.sorted())
@@ -82,6 +83,7 @@ fn hand_out_turns(tops: [TurnAngle], lineup: [Size], skip: Size) -> Timing {
 pub fn line_up(tops: [TurnAngle]) -> List<Size> {
   claim is_permutation(result, range_list(0, tops.size))
   claim is_ascending(result.map(cylinder => tops[cylinder]))
+  claim if tops.first() == 0 { result[0] == 0 }
 
   List.filled_by<Size>(tops.size, cylinder => cylinder).sorted_by(cylinder => tops[cylinder])
 }

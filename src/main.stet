@@ -10,6 +10,15 @@ import ./engine { Engine, Number }
 import ./picture
 import ./report
 
+// What's drawn and printed is the timing that `choose` proves things about, for the engine that was
+// read. So nothing is drawn for a description or an order that was refused.
+claim before picture.draw(drawn, timing, _) {
+  description.parse(_) returned drawn and choice.choose(drawn) returned timing
+}
+
+claim before report.firing_section(timing) { choice.choose(_) returned timing }
+claim before io.save_or_print(_, _) { picture.draw returned _ }
+
 // Finds an engine's most even firing order, adds up its shake, and draws it running.
 data Options {
   engine: cli.FileOrDash,  // the engine's description, or - for standard input

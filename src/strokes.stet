@@ -1,5 +1,5 @@
 // The four strokes of one cylinder. Its *phase* is how far the crank has turned since it fired.
-import ./angles { CycleAngle, cycle, half_turn, turn, within_cycle, within_turn }
+import ./angles { CycleAngle, cycle, degree, half_turn, turn, within_cycle, within_turn }
 import ./engine { Engine }
 import ./firing { Timing, is_allowed }
 
@@ -45,6 +45,13 @@ pub proof fn cylinder_is_sealed(phase: CycleAngle) {
   }
 
   claim lift(:intake, phase) == 0 or lift(:exhaust, phase) == 0
+}
+
+// The engine breathes the right way, whatever the tables above say: after the burn, the rising
+// piston pushes the gas out, and then the falling one draws a fresh charge in.
+pub proof fn cylinder_breathes(phase: CycleAngle) {
+  claim (lift(:exhaust, phase) > 0) == (180 * degree < phase < 360 * degree)
+  claim (lift(:intake, phase) > 0) == (360 * degree < phase < 540 * degree)
 }
 
 // A cylinder's strokes keep step with its crank pin. So it fires once in a cycle, just as the
