@@ -58,11 +58,26 @@ class Engine:
         seconds = step / 360 * 60 / self.rpm
         return toward(cylinder["angle"]) * self.grams / 1000 * (2 * now - before - after) / seconds ** 2
 
-    def force(self, time):
-        return sum(self.push(cylinder, time) for cylinder in self.cylinders)
+    def swing(self, cylinder, time):
+        """The pull of a piston's mass if it rode on the crank pin: m r w^2, toward the pin."""
+        newtons = self.grams / 1000 * self.stroke / 2000 * (self.rpm * math.tau / 60) ** 2
+        return newtons * toward(cylinder["crank"] + self.start + time)
 
-    def rocking(self, time):
+    def primary(self, cylinder, time):
+        axis = toward(cylinder["angle"])
+        return axis * (self.swing(cylinder, time) / axis).real
+
+    def secondary(self, cylinder, time):
+        return self.push(cylinder, time) - self.primary(cylinder, time)
+
+    def counterweighted(self, cylinder, time):
+        return self.push(cylinder, time) - self.swing(cylinder, time) / 2
+
+    def force(self, time, part=None):
+        return sum((part or self.push)(cylinder, time) for cylinder in self.cylinders)
+
+    def rocking(self, time, part=None):
         rows = [cylinder["row"] for cylinder in self.cylinders]
         middle = (min(rows) + max(rows)) / 2
-        return sum(self.push(cylinder, time) * (middle - cylinder["row"]) * self.spacing / 1000
-                   for cylinder in self.cylinders)
+        return sum((part or self.push)(cylinder, time) * (middle - cylinder["row"])
+                   for cylinder in self.cylinders) * self.spacing / 1000

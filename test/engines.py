@@ -1,0 +1,45 @@
+"""The descriptions that the scripts try."""
+import random
+from pathlib import Path
+
+
+def odd_engine(seed):
+    rng = random.Random(seed)
+    return "stroke 80\n" + "".join(
+        f"cylinder angle={rng.uniform(-180, 180):.3f} crank={rng.uniform(0, 360):.3f}"
+        f" rod={rng.uniform(50, 250):.1f} row={rng.randint(1, 3)}\n" for _ in range(seed))
+
+
+def extreme_engine(settings, *cylinders):
+    return settings + "\n" + "".join(
+        "cylinder angle={} crank={} rod={} row={}\n".format(*each) for each in cylinders)
+
+
+EXTREMES = [
+    # Rods that only just let the crank turn, and a very long one.
+    extreme_engine("stroke 80", (0, 0, 41, 1), (180, 200, 42, 2)),
+    extreme_engine("stroke 80", (0, 0, 40.1, 1), (90, 33.3, 40.1, 2)),
+    extreme_engine("stroke 80", (0, 0, 150, 1), (90, 33.3, 40.001, 2)),
+    extreme_engine("stroke 80", (10, 0, 4000, 1), (-70, 100, 100, 1)),
+    # A short rod has two spikes, and the other piston decides which makes the greater shake.
+    extreme_engine("stroke 80", (0, 0, 150, 1), (0, 90.1, 40.001, 1)),
+    extreme_engine("stroke 80", (0, 0, 150, 1), (0, 270.1, 40.001, 1)),
+    # Orders that miss a tie by as little as they can.
+    extreme_engine("stroke 80", (0, 0, 150, 1), (0, 180.001, 150, 2), (0, 180, 150, 3), (0, 0.001, 150, 4)),
+    # Cylinders that fire together, and share both a row and a direction.
+    extreme_engine("stroke 80", *[(180, 7, 150, 5)] * 4),
+    # A V that only fits with a narrower bore, and one that's too narrow for that.
+    extreme_engine("stroke 80", (14, 0, 150, 9), (-14, 0, 150, 9), (5, 90, 150, 2), (-5, 90, 150, 2)),
+    # A name that XML can't hold as it is.
+    extreme_engine("name <a>&\x01\ufffe]]>\nstroke 80", (0, 0, 150, 1)),
+    # A model airplane's engine, and a ship's.
+    extreme_engine("stroke 9.5\npiston 2.5\nrpm 24000\nspacing 14", (0, 0, 17, 1), (0, 180, 17, 2)),
+    extreme_engine("stroke 2500\npiston 5500000\nrpm 102\nspacing 1680",
+                   *[(0, 72 * at, 3000, at + 1) for at in range(5)]),
+]
+
+EXAMPLES = [path.read_text(encoding="utf-8")
+            for path in sorted((Path(__file__).resolve().parent.parent / "examples").glob("*.engine"))]
+assert EXAMPLES
+
+DESCRIPTIONS = EXAMPLES + [odd_engine(n) for n in (2, 5, 8)] + EXTREMES

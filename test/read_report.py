@@ -1,0 +1,56 @@
+#!/usr/bin/env python3
+"""Checks the numbers in the built program's report against test/textbook.py."""
+import os
+import re
+import subprocess
+
+from engines import DESCRIPTIONS
+from textbook import Engine, unevenness
+
+
+def number(text):
+    return float(text.replace(",", ""))
+
+
+def check_firing(report, engine):
+    rows = [tuple(map(float, row))
+            for row in re.findall(r"^ +(\d+) +([\d.]+)° +([\d.]+)°$", report, re.MULTILINE)]
+    assert sorted(row[0] for row in rows) == list(range(1, len(engine.cylinders) + 1))
+    times = [time for _, time, _ in rows]
+    for (cylinder, time, wait), next_time in zip(rows, times[1:] + [720]):
+        assert round(time - engine.top(engine.cylinders[int(cylinder) - 1]), 3) % 360 == 0
+        assert round(time + wait, 3) == next_time
+
+    # Swapping the two turns changes nothing, so each way to fire is among the timings twice.
+    best, *others = sorted(map(unevenness, engine.timings()))[::2]
+    assert unevenness(times) == best
+    verdicts = re.findall(r"^  (Just as|Less) even:", report, re.MULTILINE)
+    assert verdicts == ["Just as" if other == best else "Less" for other in others[:7]]
+    assert f"allows {len(others) + 1:,} ways" in report if others else "no other order" in report
+
+
+def check_shake(report, engine):
+    one_piston = abs(engine.push(engine.cylinders[0], 0))
+
+    def is_near(shown, expected):
+        return abs(number(shown) - expected) < 0.05 + max(expected, one_piston) / 10_000
+
+    rpm, pull = re.search(r"shake at (\S+) rpm, where one piston alone pulls (\S+) N", report).groups()
+    assert number(rpm) == engine.rpm and is_near(pull, one_piston)
+
+    times = [at / 4 for at in range(1440)] + engine.spikes()
+    for label, part in (("all together", engine.push),
+                        ("once a turn (primary)", engine.primary),
+                        ("twice a turn and faster", engine.secondary),
+                        ("all, with counterweights", engine.counterweighted)):
+        row = re.search(rf"{re.escape(label)} +(\S+) +(\S+)", report).groups()
+        for shown, vector_at in zip(row, (engine.force, engine.rocking)):
+            assert is_near(shown, max(abs(vector_at(time, part)) for time in times)), label
+
+
+for text in DESCRIPTIONS:
+    print(text, flush=True)
+    printed = subprocess.run([os.environ["PROGRAM"], "-"], input=text, encoding="utf-8",
+                             stdout=subprocess.PIPE, check=True).stdout
+    check_firing(printed, Engine(text))
+    check_shake(printed, Engine(text))
