@@ -36,3 +36,50 @@ test "every order that the crank allows is found, at its most even" (crank: Draw
     expect variance_of_gaps(found) <= variance_of_gaps(timing)
   }
 }
+
+// Where a cylinder goes in a drawn order, and whether it fires along with the one before it.
+data Entry { quarter: Quarter, rank: u8, is_joined: Bool }
+type Quarter = Int where 0 <= it < 4
+type Entries = List<Entry> where 1 <= it.size <= 6
+
+// An order is the same wherever it begins, and however a step lists its cylinders.
+fn is_same_order(one: Order, other: Order) -> Bool {
+  one.size == other.size and List.filled_by(one.size, shift => shift).any(shift => {
+    List.filled_by(one.size, at => one[(at + shift) % one.size].sorted())
+      == other.map(step => step.sorted())
+  })
+}
+
+test "any order is used if it's among the most even, and else refused for the right reason" (
+  entries: Entries,
+) {
+  var order: Order = []
+  for cylinder in List.filled_by<Size>(entries.size, at => at).sorted_by(at => entries[at].rank) {
+    if order.is_empty() or not entries[cylinder].is_joined { order.push([]) }
+    order[order.size - 1].push(cylinder)
+  }
+
+  text = order.map(step => step.map(cylinder => "{cylinder + 1}").join("+")).join("-")
+  motor = inline(entries.map(entry => entry.quarter * 90), text)
+  tops = in_degrees(entries.map(entry => (entries[0].quarter - entry.quarter).floor_mod(4) * 90))
+  timings = all_timings(tops)
+  best = timings.map(timing => variance_of_gaps(timing)).min()
+  fitting = timings.filter(timing => is_same_order(order_of(timing), order))
+  if fitting.is_empty() {
+    expect choose(motor) fails :impossible(_)
+  } else if fitting.any(timing => variance_of_gaps(timing) == best) {
+    expect fitting.has(choose(motor)) and variance_of_gaps(choose(motor)) == best
+  } else {
+    expect choose(motor) fails :less_even(_, _)
+  }
+}
+
+test "an order that's only a hair less even is refused" {
+  cylinders = ["0", "120", "240", "240.001", "120.001", "0.002"]
+    .map(crank => "cylinder angle=0 crank={crank} rod=150")
+    .join("\n")
+  expect choose(description.parse("stroke 80\norder 1-3-5-6-4-2\n{cylinders}")) succeeds
+  expect choose(description.parse("stroke 80\norder 1-4-5-6-3-2\n{cylinders}")) fails :less_even(
+    _, _,
+  )
+}

@@ -41,6 +41,7 @@ test "a rod has to be longer than half the stroke, wherever the stroke is given"
   expect mistake_in("cylinder angle=0 crank=0 rod=40\nstroke 80")
     == "1: the rod has to be longer than half the stroke, or the crank can't turn"
   expect mistake_in("cylinder angle=0 crank=0 rod=40.001\nstroke 80") == "no mistake"
+  expect mistake_in("{twin}\n\ncylinder angle=0 crank=0 rod=40.25").starts_with("7: the rod has to")
 }
 
 test "an order names each cylinder once" {

@@ -1,5 +1,5 @@
 // These tests run the real main on a simulated machine.
-import server/scenarios { CommandResult, read_file, run_command }
+import server/scenarios { CommandResult, read_file, run_command, write_file }
 
 const v_twin = """
   name V-twin
@@ -46,6 +46,16 @@ test "refuses a mistake with 1, and a file that can't be read with 2" with scena
       == CommandResult { exit_code: 1, stderr: "cutaway: line 2: stroke is given twice\n" }
     expect run_command("x")
       == CommandResult { exit_code: 2, stderr: "cutaway: \"x\": no such file or folder\n" }
+  })
+}
+
+test "refuses a description that isn't text, or has no one line at fault" with scenarios {
+  with_tool(() => {
+    write_file("latin", concat([v_twin, "\n# 45", [0xb0]]))
+    expect run_command("latin")
+      == CommandResult { exit_code: 1, stderr: "cutaway: the file isn't UTF-8 text\n" }
+    expect run_command("-", input: "stroke 80")
+      == CommandResult { exit_code: 1, stderr: "cutaway: there are no cylinders\n" }
   })
 }
 
@@ -104,12 +114,20 @@ test "an engine's name can't add markup to the picture" with scenarios {
   })
 }
 
+test "an engine's name can't send commands to the terminal" with scenarios {
+  with_tool(() => {
+    report = run_command("-", input: "name a\u{1b}[2Jb\n{inline_four}").stdout
+    expect report.contains("[2Jb, 4 cylinders") and not report.contains("\u{1b}")
+  })
+}
+
 test "nothing is drawn for a bad engine or option, or over the description" with scenarios {
   with_tool(() => {
     expect run_command(
       "- -o out.svg",
       input: "stroke 400\ncylinder angle=0 crank=0 rod=9",
     ).exit_code == 1
+    expect run_command("- -o out.svg", input: "{inline_four}\norder 1+4-2+3").exit_code == 1
     expect run_command("twin -o out.svg --seconds 0").exit_code == 2
     expect read_file("out.svg") is none
     expect run_command("twin -o twin").exit_code == 2 and read_file("twin") == v_twin

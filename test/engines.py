@@ -24,8 +24,11 @@ EXTREMES = [
     # A short rod has two spikes, and the other piston decides which makes the greater shake.
     extreme_engine("stroke 80", (0, 0, 150, 1), (0, 90.1, 40.001, 1)),
     extreme_engine("stroke 80", (0, 0, 150, 1), (0, 270.1, 40.001, 1)),
-    # Orders that miss a tie by as little as they can.
-    extreme_engine("stroke 80", (0, 0, 150, 1), (0, 180.001, 150, 2), (0, 180, 150, 3), (0, 0.001, 150, 4)),
+    # Almost even orders that tie, and some that only just miss a tie.
+    extreme_engine("stroke 80", *[(0, crank, 150, row) for row, crank
+                                  in enumerate((0, 180.001, 180, 0.001), 1)]),
+    extreme_engine("stroke 80", *[(0, crank, 150, row) for row, crank
+                                  in enumerate((0, 120, 240, 240.001, 120.001, 0.002), 1)]),
     # Cylinders that fire together, and share both a row and a direction.
     extreme_engine("stroke 80", *[(180, 7, 150, 5)] * 4),
     # A V that only fits with a narrower bore, and one that's too narrow for that.
