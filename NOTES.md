@@ -33,5 +33,7 @@
 - A dial's edge is the larger of its peak and its dashed ring, so a tiny shake looks tiny.
 - Rods are drawn to scale with the stroke. The bore isn't given, and is drawn to fit. Cylinders of
   one row that would still overlap are drawn in separate slices.
-- A spark stays on screen for about 30° after the top, so that it can be seen.
+- A spark stays on screen for about 30° after the top, so that it can be seen. The gas glows
+  meanwhile. In the loop, the gas fades to the next stroke's color over a stroke's last 10°, except
+  before the spark.
 - Without `-o` nothing is drawn, and `-o` never replaces the description that it names.

@@ -38,15 +38,37 @@ numbered from 1 in the order of their lines.
 ## What's proved, and what's tested
 Proved for any number of cylinders, whenever the program gives an answer:
 - Every cylinder fires exactly once in two turns, with its crank pin pointing straight up the
-  cylinder, just as its squeeze ends.
-- Both valves are shut from the start of the squeeze to the end of the burn.
+  cylinder, just as its squeeze ends. Cylinder 1 fires at 0°, and the crank turns as one piece.
+- Both valves are shut from the start of the squeeze to the end of the burn. The exhaust valve is
+  open for just the half turn after that, and the intake valve for just the next.
 - No other choice of turns is more even than the chosen one, going by the sum of the squared gaps
   between sparks. That holds with an `order` line too.
+- That timing is the one that's handed to the picture and to the report's firing order. Nothing is
+  drawn or saved once a description or its order has been refused.
+- Rods never change length: at any crank angle, the piston's worked-out place is one rod's length
+  from its crank pin, to better than one part in ten billion. The rod's length for the picture is
+  in scale with the stroke, and its only animations are a slide and a swing.
 
-Those proofs are about the timing that the program works out. These are only tested:
-- Reading the description, printing the report, and that an `order` line gets the order it names.
-- The list of other orders, against trying every one, for up to nine cylinders.
+The proofs stop at the numbers that the program works out. They don't cover the SVG or the text
+that's made from them. The proof about rods also rests on two things that are checked on every call:
+that a sine and a cosine make a point on a circle, which a test tries for every angle, and that the
+lengths are in range, which a test tries at the extremes.
+
+These are only tested:
+- Reading the description, and refusing its mistakes.
+- That an `order` line gets the order it names or the right refusal, for up to six cylinders, and
+  the list of other orders, for up to nine. Both are compared with trying every timing.
 - The shake, against textbook results and the pistons' measured motion.
-- The picture. A script plays the saved SVG and checks, between key frames too, that rods keep their
-  length and stay on their pins, that each spark comes once, at the top, with the valves shut, and
-  that the shake arrow follows the pistons. The rocking arrow's drawing is only checked by eye.
+- The angle at which a rod is drawn, which has to bring its end onto the crank pin.
+- The report's firing table and shake, which test/read_report.py compares with a separate model.
+- The picture. test/watch_picture.py plays the saved SVG, between key frames too, and reads stills.
+  - Each rod, with its shank, keeps its length and joins its piston to its crank pin.
+  - Each spark comes once, at the top, with the valves shut.
+  - The valves, the gas's color and each lane of the strip show the stroke that the cylinder is in.
+  - The cylinders, rows, lanes and gaps have the right labels.
+  - On both dials, the arrow, its trace, the ring and the peak match that model.
+  - No cylinder or panel is cut off, or drawn over another.
+
+Those two scripts try the examples, and the odd and extreme engines in test/engines.py. The player
+is the project's own and not a browser, and it ignores the style sheet. So how the picture looks,
+and decoration such as the springs and the crankcase, are only checked by eye.
