@@ -22,7 +22,8 @@ pub type Degrees = Decimal(3)
 pub data OnCircle { sin: F64, cos: F64 }
   where sin.abs() <= 1, cos.abs() <= 1, (sin * sin + cos * cos - 1).abs() <= 1e-15
 
-pub fn on_circle(angle: Int) -> OnCircle {
+// Inlining lets the shake's inner loop share this cosine with its own.
+pub inline fn on_circle(angle: Int) -> OnCircle {
   OnCircle { sin: radians(angle).sin(), cos: radians(angle).cos() }
 }
 

@@ -6,7 +6,8 @@ import ./engine { Cylinder, Engine }
 // proofs about rounding, and holds any lengths that a description can give, even as they're drawn.
 pub data Linkage { arm: F64, rod: F64 } where 0.0001 <= arm <= rod <= 1e22
 
-pub fn in_millimeters(engine: Engine, cylinder: Cylinder) -> Linkage {
+// This is inlined for the shake's inner loop.
+pub inline fn in_millimeters(engine: Engine, cylinder: Cylinder) -> Linkage {
   Linkage { arm: F64(engine.stroke) / 2, rod: F64(cylinder.rod) }
 }
 
