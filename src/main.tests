@@ -134,3 +134,14 @@ test "nothing is drawn for a bad engine or option, or over the description" with
     expect run_command("twin -o missing/out.svg").exit_code == 3
   })
 }
+
+test "a description that comes by standard input isn't replaced by its picture" with scenarios {
+  with_tool(() => {
+    expect run_command("- -o twin", input: v_twin) == CommandResult {
+      exit_code: 2,
+      stderr: "cutaway: the picture would replace the description\n",
+    }
+
+    expect read_file("twin") == v_twin
+  })
+}
