@@ -1,0 +1,50 @@
+#!/usr/bin/env python3
+"""Runs the built program with real links, pipes and redirections, and checks what ends up where."""
+import os
+import subprocess
+from itertools import product
+from pathlib import Path
+
+DESCRIPTION = "stroke 80\ncylinder angle=0 crank=0 rod=140\n"
+
+# Ways to give the program the file `engine`, and ways to name that file.
+COMMANDS = [
+    '"$PROGRAM" engine',
+    '"$PROGRAM" link',
+    '"$PROGRAM" twin',
+    '"$PROGRAM" - < engine',
+    '"$PROGRAM" - <> engine',
+    '"$PROGRAM" /dev/stdin < engine',
+    'cat engine | "$PROGRAM" -',
+    'cat engine | "$PROGRAM" /dev/stdin',
+]
+NAMES = ["engine", "./engine", '"$PWD/engine"', "link", "twin"]
+
+
+def run(command):
+    """Starts afresh with a description, a symbolic link to it and a hard one."""
+    for name in "engine", "link", "twin":
+        Path(name).unlink(missing_ok=True)
+    Path("engine").write_text(DESCRIPTION)
+    os.symlink("engine", "link")
+    os.link("engine", "twin")
+    print(command, flush=True)
+    return subprocess.run(command, shell=True, capture_output=True, encoding="utf-8", timeout=60)
+
+
+report = run('"$PROGRAM" engine -o plain.svg').stdout
+picture = Path("plain.svg").read_text(encoding="utf-8")
+assert "Firing order" in report and picture.endswith("</svg>\n")
+
+# However the description comes in, and whatever -o calls it, it's still there afterward.
+for command, name in product(COMMANDS, NAMES):
+    result = run(f"{command} -o {name}")
+    assert Path("engine").read_text() == Path("twin").read_text() == DESCRIPTION, "it was lost"
+    assert result.returncode == 2 and "would replace the description" in result.stderr
+
+# Any other file is replaced, even one of the same size.
+for command, old in product(COMMANDS, ["", "<svg/>", "x" * len(DESCRIPTION)]):
+    Path("old.svg").write_text(old)
+    result = run(f"{command} -o old.svg")
+    assert (result.returncode, result.stdout, result.stderr) == (0, report, "")
+    assert Path("old.svg").read_text(encoding="utf-8") == picture
