@@ -36,4 +36,5 @@
 - A spark stays on screen for about 30° after the top, so that it can be seen. The gas glows
   meanwhile. In the loop, the gas fades to the next stroke's color over a stroke's last 10°, except
   before the spark.
-- Without `-o` nothing is drawn, and `-o` never replaces the description that it names.
+- Without `-o` nothing is drawn. `-o` never replaces the description, even one that's piped in, so
+  it refuses any file that holds exactly what was read.

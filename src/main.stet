@@ -41,11 +41,25 @@ const bad_engine: u8 = 1
 const bad_input: u8 = 2
 const lost_output: u8 = 3
 
-fn read_engine(path: Path?) -> Engine {
+// A description as it was read. It has no path if it came by standard input.
+data Source { path: Path?, bytes: List<u8> }
+
+fn read_source(path: Path?) -> Source {
   bytes = io.reader_or_stdin(path).read_all() catch e {
     fail Stop { exit_code: bad_input, message: "{e}" }
   }
 
+  Source { path, bytes }
+}
+
+// A pipe doesn't say which file it was fed from, so this goes by the contents as well as the name.
+fn Source.is_kept_in(self, file: Path) -> Bool {
+  if @path is some(path) and io.is_same_file(path, file) { return true }
+  stat = io.stat(file) else return false
+  stat.kind is :file and stat.size == @bytes.size and io.read(file) == @bytes
+}
+
+fn parse_engine(bytes: [u8]) -> Engine {
   text = bytes.utf8() else fail Stop { exit_code: bad_engine, message: "the file isn't UTF-8 text" }
   description.parse(text) catch mistake {
     place = if mistake.line is some(line) { "line {line}: " } else { "" }
@@ -61,9 +75,9 @@ fn player_for(options: Options) -> Player {
   Player { start: 0, loop_seconds: F64(options.seconds) }
 }
 
-fn save_picture(svg: Str, out: Path, source: Path?) {
+fn save_picture(svg: Str, out: Path, source: Source) {
   {
-    if source is some(path) and io.is_same_file(path, out) {
+    if source.is_kept_in(out) {
       fail Stop { exit_code: bad_input, message: "the picture would replace the description" }
     }
 
@@ -74,17 +88,14 @@ fn save_picture(svg: Str, out: Path, source: Path?) {
 }
 
 fn run(options: Options) {
-  engine = read_engine(options.engine.path())
+  source = read_source(options.engine.path())
+  engine = parse_engine(source.bytes)
   timing = choice.choose(engine) catch refusal {
     fail Stop { exit_code: bad_engine, message: report.refusal_text(refusal) }
   }
 
   if options.out is some(out) {
-    save_picture(
-      picture.draw(engine, timing, player_for(options)),
-      out.path(),
-      options.engine.path(),
-    )
+    save_picture(picture.draw(engine, timing, player_for(options)), out.path(), source)
   }
 
   sections = [
