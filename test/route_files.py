@@ -48,3 +48,6 @@ for command, old in product(COMMANDS, ["", "<svg/>", "x" * len(DESCRIPTION)]):
     result = run(f"{command} -o old.svg")
     assert (result.returncode, result.stdout, result.stderr) == (0, report, "")
     assert Path("old.svg").read_text(encoding="utf-8") == picture
+
+# A picture that's printed can be piped on, so nothing else may be printed with it.
+assert run('"$PROGRAM" engine -o /dev/stdout').stdout == picture, "the picture is damaged"
