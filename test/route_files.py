@@ -49,5 +49,21 @@ for command, old in product(COMMANDS, ["", "<svg/>", "x" * len(DESCRIPTION)]):
     assert (result.returncode, result.stdout, result.stderr) == (0, report, "")
     assert Path("old.svg").read_text(encoding="utf-8") == picture
 
-# A picture that's printed can be piped on, so nothing else may be printed with it.
-assert run('"$PROGRAM" engine -o /dev/stdout').stdout == picture, "the picture is damaged"
+# Wherever the picture goes, it arrives whole and alone, and so does the report. Each of these leaves
+# the picture in the file `got`, and says which stream is left for the report.
+os.symlink("/dev/stdout", "screen")
+os.mkfifo("fifo")
+ROUTES = [(f"-o {name} {onward} got", "stderr")
+          for name, onward in product(["/dev/stdout", "/dev/fd/1", "screen"], [">", "| cat >"])]
+ROUTES += [
+    ("-o got > got", "stderr"),
+    ("-o /dev/stderr 2> got", "stdout"),
+    ("-o fifo & cat fifo > got; wait $!", "stdout"),
+]
+for route, stream in ROUTES:
+    Path("got").unlink(missing_ok=True)
+    result = run(f'"$PROGRAM" engine {route}')
+    assert Path("got").read_text(encoding="utf-8") == picture, "the picture is damaged"
+    assert result.returncode == 0 and getattr(result, stream) == result.stdout + result.stderr == report
+
+assert run('"$PROGRAM" engine -o /dev/null > /dev/null').stderr == ""
