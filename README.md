@@ -12,6 +12,8 @@ picture has a cutaway of each row of cylinders, a strip of the strokes and spark
 **Shake** is the force that's left over from all the pistons. **Rocking** is how they seesaw the
 engine about its middle, and points the way that the front end is pushed.
 
+With `-o /dev/stdout` the picture can be piped on, and the report goes to standard error.
+
 It exits with 1 for a mistake in the description, with 2 for a wrong option or a file that can't be
 read, and with 3 if the output can't be written.
 

@@ -2,6 +2,7 @@
 import cli
 import io
 import system
+import unix { Stderr }
 import ./angles { Degrees }
 import ./animation { Player }
 import ./choice
@@ -75,15 +76,36 @@ fn player_for(options: Options) -> Player {
   Player { start: 0, loop_seconds: F64(options.seconds) }
 }
 
-fn save_picture(svg: Str, out: Path, source: Source) {
+// A terminal or /dev/null doesn't count, since it can take the report as well.
+fn is_standard_output(file: Path) -> Bool {
+  stat = io.stat(file) else return false
+  stat.kind is not :char_device and io.is_same_file(file, "/dev/stdout")
+}
+
+// Returns whether the picture took up standard output.
+fn save_picture(svg: Str, out: Path, source: Source) -> Bool {
   {
     if source.is_kept_in(out) {
       fail Stop { exit_code: bad_input, message: "the picture would replace the description" }
     }
 
+    is_printed = is_standard_output(out)
     io.save_or_print(out, add => add(svg))
+    is_printed
   } catch io.Error(e) {
     fail Stop { exit_code: lost_output, message: "{e}" }
+  }
+}
+
+// Anything that followed a printed picture would spoil it, so then the report goes to standard
+// error.
+fn print_report(text: Str, is_stdout_taken: Bool) {
+  if not is_stdout_taken {
+    io.with_stdout(add => add(text)) catch e {
+      fail Stop { exit_code: lost_output, message: "{e}" }
+    }
+  } else if Stderr.write(text) is not :done {
+    fail Stop { exit_code: lost_output, message: "the report couldn't be written" }
   }
 }
 
@@ -94,19 +116,19 @@ fn run(options: Options) {
     fail Stop { exit_code: bad_engine, message: report.refusal_text(refusal) }
   }
 
+  var is_stdout_taken = false
   if options.out is some(out) {
-    save_picture(picture.draw(engine, timing, player_for(options)), out.path(), source)
+    svg = picture.draw(engine, timing, player_for(options))
+    is_stdout_taken = save_picture(svg, out.path(), source)
   }
 
-  sections = [
+  text = [
     report.heading(engine),
     report.firing_section(timing),
     report.others_section(engine.tops(), timing, options.others),
     report.shake_section(engine),
-  ]
-  io.with_stdout(add => add(sections.join("\n"))) catch e {
-    fail Stop { exit_code: lost_output, message: "{e}" }
-  }
+  ].join("\n")
+  print_report(text, is_stdout_taken)
 }
 
 fn main() -> u8 {

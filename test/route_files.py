@@ -67,3 +67,4 @@ for route, stream in ROUTES:
     assert result.returncode == 0 and getattr(result, stream) == result.stdout + result.stderr == report
 
 assert run('"$PROGRAM" engine -o /dev/null > /dev/null').stderr == ""
+assert run('"$PROGRAM" engine -o /dev/stdout 2> /dev/full').returncode == 3
