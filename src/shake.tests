@@ -58,6 +58,15 @@ test "the spike from a very short rod isn't missed" {
   expect is_within(peak_of(text).force, spike, spike / 1000)
 }
 
+test "the peak beside two spikes that nearly cancel isn't missed" {
+  text = """
+    stroke 80
+    cylinder angle=0 crank=-0.111 rod=40.001
+    cylinder angle=180 crank=180.189 rod=40.001
+    """
+  expect is_within(peak_of(text).force, 155_373, 20)  // From test/textbook.py, in fine steps.
+}
+
 data Drawn { angle: TurnAngle, crank: TurnAngle, rod_beyond_50: u8, row_beyond_1: u8 }
 
 // Where a piston is, in meters: on its cylinder's axis, a rod's length from its crank pin.
