@@ -67,6 +67,34 @@ test "the peak beside two spikes that nearly cancel isn't missed" {
   expect is_within(peak_of(text).force, 155_373, 20)  // From test/textbook.py, in fine steps.
 }
 
+// Each halving brings a rod closer to jamming the crank, from 33 mm to spare down to 0.001 mm.
+type Halvings = Int where 0 <= it <= 15
+type Offset = Int where -degree <= it <= degree
+
+test "the shake never goes past its peak, however close two spikes are" (
+  one: Halvings,
+  other: Halvings,
+  eighths: u8,
+  offset: Offset,
+  part: Part,
+) {
+  angle = angles.within_turn(Int(eighths) * 45 * degree)
+  rod = Number.units(40_000 + (32_768 >> one))
+  other_rod = Number.units(40_000 + (32_768 >> other))
+  cylinders: List<Cylinder> = [
+    Cylinder { angle: 0, crank: 0, rod, row: 1 },
+    Cylinder { angle, crank: angles.within_turn(angle + offset), rod: other_rod, row: 2 },
+  ]
+  engine = Engine { name: "", stroke: 80, piston_mass: 500, rpm: 3000, row_spacing: 90, cylinders }
+  model = Model(engine)
+  peak = model.peak(part)
+  for time in 87 * degree..93 * degree by 3 {
+    shake = model.at(time, part)
+    expect shake.force.length() <= 1.0001 * peak.force + 1e-6
+    expect shake.rocking.length() <= 1.0001 * peak.rocking + 1e-6
+  }
+}
+
 data Drawn { angle: TurnAngle, crank: TurnAngle, rod_beyond_50: u8, row_beyond_1: u8 }
 
 // Where a piston is, in meters: on its cylinder's axis, a rod's length from its crank pin.
