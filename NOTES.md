@@ -26,8 +26,8 @@
 - An `order` line may begin with any cylinder. If it fits several timings, it gets the most even.
 - All pistons have the same stroke and mass, and every rod runs on the crank pin itself, so a radial
   has no master rod.
-- The crank turns at a steady speed. Peaks are sampled every quarter of a degree, and also at the
-  spike of any rod that's shorter than the stroke.
+- The crank turns at a steady speed. Peaks are sampled every quarter of a degree, or down to every
+  thousandth if a rod is short enough to make a sharp spike.
 - A rod that's barely longer than half the stroke gives the arrows more key frames, so that they
   follow its spike. They're never closer than a hundredth of a degree.
 - A dial's edge is the larger of its peak and its dashed ring, so a tiny shake looks tiny.

@@ -2,7 +2,7 @@
 // In a vector, x points right and y points up, as seen from the front.
 import math
 import vectors { Vec2, vec2 }
-import ./angles { degree, half_turn, radians, turn }
+import ./angles { degree, radians, turn }
 import ./engine { Cylinder, Engine }
 import ./linkage
 
@@ -39,9 +39,10 @@ pub fn Model.at(self, time: Int, part: Part = :whole) -> Shake {
   Shake { force, rocking }
 }
 
+// The pistons move alike in both turns, so one is enough.
 pub fn Model.peak(self, part: Part = :whole) -> Peak {
   var peak = Peak { force: 0, rocking: 0 }
-  for time in @sample_times() {
+  for time in 0..turn by @sample_step() {
     shake = @at(time, part)
     peak.force = max(peak.force, shake.force.length())
     peak.rocking = max(peak.rocking, shake.rocking.length())
@@ -63,18 +64,9 @@ pub fn Model.narrowest_spike(self) -> F64 {
   width
 }
 
-// The pistons move alike in both turns, so one is enough. A rod that's shorter than the stroke
-// gives a spike when the crank is square to its cylinder, which may be too narrow for even steps.
-fn Model.sample_times(self) -> Set<Int> {
-  var times = Set<Int>()
-  for time in 0..turn by degree / 4 { times.add(time) }
-  for cylinder in @engine.cylinders {
-    if cylinder.rod >= @engine.stroke { continue }
-    top = @engine.top(cylinder)
-    times.extend([top + half_turn / 2, top - half_turn / 2])
-  }
-
-  times
+// With a hundred steps on each side of a spike, a peak is missed by under one part in ten thousand.
+fn Model.sample_step(self) -> Int {
+  (@narrowest_spike() * F64(degree) / 100).to_int_clamped(1, degree / 4)
 }
 
 fn Model.push(self, cylinder: Cylinder, time: Int, part: Part) -> Vec2<F64> {
