@@ -1,14 +1,15 @@
 // Makes SVG groups that move, with SMIL. Each also carries its first pose as a plain attribute, so
 // a viewer that doesn't animate still shows a true picture.
 import markup
-import ./angles { CycleAngle, cycle, within_cycle }
+import ./angles { CycleAngle, cycle }
+import ./strokes { phase_at }
 
 // `start` is the time in the first frame. A still picture has no `loop_seconds`.
 pub data Player { start: CycleAngle, loop_seconds: F64? }
 
 // A motion that begins when the time is `from`, repeats every `period`, and has a key frame every
 // `step`. Between key frames, the viewer moves in a straight line.
-pub data Rhythm { from: Int, period: Int, step: Int }
+pub data Rhythm { from: CycleAngle, period: Int, step: Int }
   where 0 < step <= period, period % step == 0, cycle % period == 0
 
 pub table Property | is_transform: Bool {
@@ -31,7 +32,7 @@ pub fn Player.animate(
   value_at: fn(Int) -> Text,
   inner: Html,
 ) -> Html {
-  elapsed = within_cycle(@start - rhythm.from) % rhythm.period
+  elapsed = phase_at(@start, rhythm.from) % rhythm.period
   first = value_at(elapsed)
   var motion: Html = ""
   if @loop_seconds is some(seconds) {
