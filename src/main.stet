@@ -19,6 +19,7 @@ claim before picture.draw(drawn, timing, _) {
 
 claim before report.firing_section(timing) { choice.choose(_) returned timing }
 claim before io.save_or_print(_, _) { picture.draw returned _ }
+claim never uses files except [files.read, io.save_or_print]
 
 // Finds an engine's most even firing order, adds up its shake, and draws it running.
 data Options {
