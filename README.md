@@ -29,7 +29,7 @@ read, and with 3 if the output can't be written.
 
 Look at the engine from the front, with the crank held still. Angles are degrees clockwise from
 straight up, and the crank turns clockwise. Numbers may have up to three decimals. Cylinders are
-numbered from 1 in the order of their lines.
+numbered from 1 in the order of their lines. A `#` begins a comment, even in a name.
 
 - `angle` is where the cylinder points, and `crank` is where its crank pin points.
 - `rod` is the rod's length in mm. It has to be longer than half the stroke.
@@ -52,15 +52,19 @@ Proved for any number of cylinders, whenever the program gives an answer:
   in scale with the stroke, and its only animations are a slide and a swing.
 
 The proofs stop at the numbers that the program works out. They don't cover the SVG or the text
-that's made from them. The proof about rods also rests on two things that are checked on every call:
-that a sine and a cosine make a point on a circle, which a test tries for every angle, and that the
-lengths are in range, which a test tries at the extremes.
+that's made from them, or that each cylinder's drawing is given its own spark and crank angle.
+The proof about rods also rests on two things that are checked on every call: that a sine and a
+cosine make a point on a circle, which a test tries for every angle, and that the lengths are in
+range, which a test tries at the extremes.
 
 These are only tested:
 - Reading the description, and refusing its mistakes.
 - That an `order` line gets the order it names or the right refusal, for up to six cylinders, and
   the list of other orders, for up to nine. Both are compared with trying every timing.
-- The shake, against textbook results and the pistons' measured motion.
+- The shake, against textbook results and the pistons' measured motion, and that it never goes past
+  its reported peak by more than one part in ten thousand.
+- That `-o` doesn't replace the description, and that the picture and the report each arrive whole.
+  test/route_files.py tries links, pipes and redirections.
 - The angle at which a rod is drawn, which has to bring its end onto the crank pin.
 - The report's firing table and shake, which test/read_report.py compares with a separate model.
 - The picture. test/watch_picture.py plays the saved SVG, between key frames too, and reads stills.
@@ -71,6 +75,7 @@ These are only tested:
   - On both dials, the arrow, its trace, the ring and the peak match that model.
   - No cylinder or panel is cut off, or drawn over another.
 
-Those two scripts try the examples, and the odd and extreme engines in test/engines.py. The player
-is the project's own and not a browser, and it ignores the style sheet. So how the picture looks,
-and decoration such as the springs and the crankcase, are only checked by eye.
+The report and the picture are tried on the examples, and on the odd and extreme engines in
+test/engines.py. The player is the project's own and not a browser, and it ignores the style sheet.
+So how the picture looks, and decoration such as the springs and the crankcase, are only checked by
+eye.

@@ -49,7 +49,7 @@ pub fn Dial.draw(self, player: Player, vector_at: fn(Int) -> Vec2<F64>) -> Html 
     """
 }
 
-// With six key frames on each side of a spike, the arrow stays within about 1% of the shake.
+// With six key frames on each side of a spike, the arrow stays within a few percent of the shake.
 fn rhythm_for(spike_width: F64) -> Rhythm {
   step = steps.first_where(step => 6 * F64(step) <= spike_width * F64(degree))
   Rhythm { from: 0, period: turn, step: step else steps[steps.size - 1] }
