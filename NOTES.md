@@ -1,20 +1,7 @@
 # Notes
 
 ## Open questions about the spec
-- **What does "as evenly spaced as any" measure?** We take the smallest sum of squared gaps between
-  sparks, which is the smallest standard deviation of the gaps. On an irregular crank, that order needn't
-  also be the one whose longest gap is shortest. An inline four with cranks at 0, -5, -118 and -87
-  gets a longest gap of 278°, though 273° is possible. Nor does the longest gap break a tie.
-- **Should a difference that only comes from rounding count as less even?** It does, since evenness
-  is compared exactly. A V14 with banks at ±25.714° and a pin every seventh of a turn has 64 like
-  orders, and an `order` line is refused for 32 of them. The alternative is to allow a small margin.
-- **Is one decimal enough for the shake?** A model engine's can round to 0.0, as a balanced one's
-  does, while its arrow still shows. The alternative is more decimals for small engines.
-- **Does the shake include counterweights, or the rods' own weight?** The spec names only the
-  pistons, so the arrows show the pistons alone. One line of the report shows what's left after
-  ideal counterweights, which cancel the part of each piston's force that turns with its crank pin.
-- **Do the valves overlap, and is the spark advanced?** No. The spec puts the spark at the top of
-  the stroke, so this is the textbook cycle, in which each valve is open for exactly its own stroke.
+None.
 
 ## Rules that must always hold
 1. Every cylinder fires exactly once in two turns of the crank.
@@ -23,8 +10,17 @@
 4. A rod never changes length, and stays joined to its crank pin and its piston.
 5. The shake is the sum of the forces of the moving pistons, so a balanced engine shows none.
 6. An engine that couldn't turn, or a description with a mistake in it, is refused and not drawn.
+7. A valve is open only between its cam's opening and closing, in the loop too. Without a cam,
+   that's exactly its own stroke.
+8. The chart sets every valve exactly once, at least 45° of crank from being open.
 
 ## Other rules that a user would notice
+- Evenness is the least sum of squared gaps, compared exactly. So the chosen order needn't have the
+  shortest longest gap, and a difference that only comes from rounded angles counts as less even.
+- The shake has one decimal, and counts the pistons alone. One line of the report shows what's left
+  after ideal counterweights, which cancel the part of each piston's force that turns with its pin.
+- Strokes, sparks, the firing order and the shake don't depend on the cam. The gas's color shows the
+  stroke, whichever valves are open.
 - Times are degrees after cylinder 1 fires. Two timings that only swap the turns count as one.
 - Without an `order` line, the pick among equally even orders is fixed, but needn't be a maker's.
 - Gaps that are within a degree of each other are reported as "almost evenly".
@@ -42,5 +38,15 @@
 - A spark stays on screen for about 30° after the top, so that it can be seen. The gas glows
   meanwhile. In the loop, the gas fades to the next stroke's color over a stroke's last 10°, except
   before the spark.
+- Zeros after a number's last allowed decimal are ignored, so a cam may say 28.50 but not 28.55.
+- The report's valve timing is in degrees after a cylinder's own spark. A centerline is the middle
+  of an opening, measured from the top at 360°, and lobe separation is the mean of the two. Overlap
+  is how long both valves are open together, or 0°. These angles print exactly.
+- The chart lists each stop once, by time, and leaves out any with nothing to set. A stop names all
+  the cylinders that fire then, whether or not their valves are set there.
+- A valve rises and falls in one arch, with full lift at its centerline. It's never drawn into its
+  piston, so the picture doesn't say whether a real one would hit.
+- The round diagram is a spiral of both turns, since a valve can be open for more than one. It words
+  a negative number by its side, so an intake with `opens=-16` reads "16° after top".
 - Without `-o` nothing is drawn. `-o` never replaces the description, even one that's piped in, so
   it refuses any file that holds exactly what was read.
