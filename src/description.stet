@@ -1,5 +1,6 @@
 // Reads the text in which a teacher describes an engine. README.md gives the format.
 import ./angles { Degrees, TurnAngle, within_turn }
+import ./cam { Cam, CardAngle, Lobe, Tenths }
 import ./engine { Amount, Cylinder, Engine, Number, Order, Row, can_turn }
 
 // `line` is none if the mistake is in the description as a whole.
@@ -18,6 +19,8 @@ data Draft {
   cylinders: List<Cylinder> = [],
   cylinder_lines: List<Int> = [],
   order: (Text, Int)? = none,  // with its line, to be read once the cylinders are known
+  intake: Lobe? = none,
+  exhaust: Lobe? = none,
   keywords: Set<Text> = Set(),
 }
 
@@ -46,11 +49,16 @@ fn Draft.read_line(edit self, content: Str, line: Int) {
     "rpm" => @rpm = parse_amount(keyword, value)
     "spacing" => @row_spacing = parse_amount(keyword, value)
     "order" => @order = (value, line)
+    "intake" => @intake = parse_lobe(keyword, value)
+    "exhaust" => @exhaust = parse_lobe(keyword, value)
     "cylinder" => {
       @cylinders.push(parse_cylinder(value, @cylinders.size + 1))
       @cylinder_lines.push(line)
     }
-    else => fail unknown(keyword, "name, stroke, piston, rpm, spacing, order or cylinder")
+    else => fail unknown(
+      keyword,
+      "name, stroke, piston, rpm, spacing, order, intake, exhaust or cylinder",
+    )
   }
 }
 
@@ -79,7 +87,16 @@ fn Draft.finish(self) -> Engine {
     row_spacing: @row_spacing,
     cylinders: @cylinders,
     order,
+    cam: @cam(),
   }
+}
+
+fn Draft.cam(self) -> Cam? {
+  if @intake is none and @exhaust is none { return none }
+
+  intake = @intake else fail Mistake { line: none, message: "the cam's intake line is missing" }
+  exhaust = @exhaust else fail Mistake { line: none, message: "the cam's exhaust line is missing" }
+  Cam { intake, exhaust }
 }
 
 fn parse_order(text: Str, cylinder_count: Size) -> Order? {
@@ -101,27 +118,48 @@ fn parse_order(text: Str, cylinder_count: Size) -> Order? {
 
 // Reads fields such as "angle=45 crank=90 rod=150 row=2".
 fn parse_cylinder(text: Str, default_row: Row) -> Cylinder {
+  fields = parse_fields(text, ["angle", "crank", "rod", "row"], "rod=150")
+  Cylinder {
+    angle: parse_direction("angle", required(fields, "cylinder", "angle")),
+    crank: parse_direction("crank", required(fields, "cylinder", "crank")),
+    rod: parse_amount("rod", required(fields, "cylinder", "rod")),
+    row: if fields.get("row") is some(row) { parse_row(row) } else { default_row },
+  }
+}
+
+// Reads fields such as "opens=28 closes=72".
+fn parse_lobe(valve: Str, text: Str) -> Lobe {
+  fields = parse_fields(text, ["opens", "closes"], "opens=28")
+  Lobe {
+    opens: parse_card_angle("opens", required(fields, valve, "opens")),
+    closes: parse_card_angle("closes", required(fields, valve, "closes")),
+  }
+}
+
+fn parse_fields(text: Str, keys: [Str], example: Str) -> Map<Text, Text> {
+  require keys.size >= 2
+
   var fields = Map<Text, Text>()
   for word in text.words() {
-    (key, some(value)) = word.cut('=') else fail unknown(word, "a field such as rod=150")
-    if key is not "angle" | "crank" | "rod" | "row" {
-      fail unknown(key, "angle, crank, rod or row")
+    (key, some(value)) = word.cut('=') else fail unknown(word, "a field such as {example}")
+    if not keys.has(key) {
+      fail unknown(key, "{keys[..keys.size - 1].join(", ")} or {keys[keys.size - 1]}")
     }
 
     if fields.has(key) { fail given_twice(key) }
     fields[key] = value
   }
 
-  Cylinder {
-    angle: parse_direction("angle", required(fields, "angle")),
-    crank: parse_direction("crank", required(fields, "crank")),
-    rod: parse_amount("rod", required(fields, "rod")),
-    row: if fields.get("row") is some(row) { parse_row(row) } else { default_row },
-  }
+  fields
 }
 
-fn required(fields: Map<Text, Text>, key: Str) -> Text {
-  fields.get(key) else fail BadLine { message: "the cylinder's {key} is missing" }
+fn required(fields: Map<Text, Text>, owner: Str, key: Str) -> Text {
+  fields.get(key) else fail BadLine { message: "the {owner}'s {key} is missing" }
+}
+
+fn parse_card_angle(name: Str, text: Str) -> CardAngle {
+  if Tenths.read(text) is some(degrees) and CardAngle.of(degrees) is some(angle) { return angle }
+  fail invalid(name, "degrees from -45 to 135, with at most one decimal")
 }
 
 fn parse_direction(name: Str, text: Str) -> TurnAngle {

@@ -68,8 +68,39 @@ test "says what's wrong, and where" {
     == "1: rpm has to be a number above 0, with at most three decimals"
 }
 
+const cam_lines = "intake opens=28 closes=72\nexhaust opens=78 closes=30"
+
+test "reads a cam, with its lines and fields in either order" {
+  expect parse("exhaust closes=-45 opens=135\n{twin}\nintake opens=-0.1 closes=72.50").cam
+    == Cam { intake: Lobe { opens: -0.1, closes: 72.5 }, exhaust: Lobe { opens: 135, closes: -45 } }
+}
+
+test "a cam's numbers are from -45 to 135, with one decimal at most" {
+  valve = each("intake", "exhaust")
+  (key, other) = each(("opens", "closes"), ("closes", "opens"))
+  number = each("-45.1", "135.1", "28.25", "388", "", "early", "28°", "1e99")
+  expect mistake_in("\n{valve} {other}=0 {key}={number}")
+    == "2: {key} has to be degrees from -45 to 135, with at most one decimal"
+}
+
+test "says what's wrong with a cam's line" {
+  valve = each("intake", "exhaust")
+  expect mistake_in("{valve} closes=1") == "1: the {valve}'s opens is missing"
+  expect mistake_in("{valve} opens=1") == "1: the {valve}'s closes is missing"
+  expect mistake_in("{valve} opens=1 closes=2 opens=1") == "1: opens is given twice"
+  expect mistake_in("{valve} lift=9") == "1: expected opens or closes, but found \"lift\""
+  expect mistake_in("{valve} 28 72") == "1: expected a field such as opens=28, but found \"28\""
+  expect mistake_in("{cam_lines}\n{valve} opens=1 closes=2") == "3: {valve} is given twice"
+}
+
+test "half a cam is refused, and the missing line is named" {
+  (given, missing) = each(("intake", "exhaust"), ("exhaust", "intake"))
+  expect mistake_in("{twin}\n{given} opens=10 closes=50")
+    == "0: the cam's {missing} line is missing"
+}
+
 test "a damaged description is read or refused, and never panics" (position: u16, new_byte: u8?) {
-  var bytes = copy twin.bytes
+  var bytes = concat([twin, "\n", cam_lines])
   index = Int(position) % bytes.size
   if new_byte is some(byte) { bytes[index] = byte } else { bytes.truncate(index) }
   _ = mistake_in(bytes.utf8_lossy())

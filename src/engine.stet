@@ -1,6 +1,7 @@
 // An engine as it's seen from the front. Directions are clockwise from straight up, and the crank
 // turns clockwise. Time is the angle that the crank has turned since cylinder 1 was at its top.
 import ./angles { CycleAngle, TurnAngle, turn, within_turn }
+import ./cam { Cam }
 
 // A length in millimeters, a mass in grams or a speed in turns a minute.
 pub type Amount = Number where it > 0
@@ -27,6 +28,7 @@ pub data Engine {
   row_spacing: Amount,
   cylinders: List<Cylinder>,
   order: Order? = none,  // the order that was asked for, which names each cylinder once
+  cam: Cam? = none,
 } where cylinders.size >= 1, every cylinder in cylinders { can_turn(cylinder.rod, stroke) }
 
 // A rod that's no longer than the crank's arm, which is half the stroke, would jam the crank.

@@ -145,3 +145,20 @@ test "a description that comes by standard input isn't replaced by its picture" 
     expect read_file("twin") == v_twin
   })
 }
+
+test "refuses a cam that's out of range, or has only one line" with scenarios {
+  with_tool(() => {
+    single = "stroke 80\ncylinder angle=0 crank=0 rod=140\n"
+    expect run_command(
+      "-",
+      input: single + "intake opens=10 closes=135.1\nexhaust opens=50 closes=10\n",
+    )
+      == CommandResult {
+        exit_code: 1,
+        stderr: "cutaway: line 3: closes has to be degrees from -45 to 135, with at most one decimal\n",
+      }
+
+    expect run_command("-", input: single + "intake opens=10 closes=50\n")
+      == CommandResult { exit_code: 1, stderr: "cutaway: the cam's exhaust line is missing\n" }
+  })
+}
