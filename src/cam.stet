@@ -1,4 +1,11 @@
-// The cam, which says when the valves open and close. Every cylinder has the same one.
+// The cam, which says when the valves open and close. Every cylinder has the same one, so its times
+// are phases: how far the crank has turned since that cylinder fired.
+import ./angles { CycleAngle, degree, half_turn, turn }
+
+pub table Valve | stroke_start: CycleAngle {
+  intake        | turn
+  exhaust       | half_turn
+}
 
 // Crank degrees, as on a cam card.
 pub type CardAngle = Tenths where -45 <= it <= 135
@@ -8,3 +15,38 @@ pub type Tenths = Decimal(1)
 pub data Lobe { opens: CardAngle, closes: CardAngle }
 
 pub data Cam { intake: Lobe, exhaust: Lobe }
+
+pub fn to_angle(degrees: CardAngle) -> Int { degrees.units * (degree / 10) }
+
+pub fn Cam.lobe(self, valve: Valve) -> Lobe {
+  match valve {
+    :intake => @intake
+    :exhaust => @exhaust
+  }
+}
+
+pub fn Cam.opens_at(self, valve: Valve) -> CycleAngle {
+  valve.stroke_start - to_angle(@lobe(valve).opens)
+}
+
+pub fn Cam.closes_at(self, valve: Valve) -> CycleAngle {
+  valve.stroke_start + half_turn + to_angle(@lobe(valve).closes)
+}
+
+pub fn Cam.duration(self, valve: Valve) -> Int { @closes_at(valve) - @opens_at(valve) }
+
+// A card has only tenths of a degree, so no halving here has to round.
+pub fn Cam.peaks_at(self, valve: Valve) -> CycleAngle { (@opens_at(valve) + @closes_at(valve)) / 2 }
+
+// The intake's is after the top between the two valves' strokes, and the exhaust's is before it.
+pub fn Cam.centerline(self, valve: Valve) -> Int {
+  match valve {
+    :intake => @peaks_at(valve) - turn
+    :exhaust => turn - @peaks_at(valve)
+  }
+}
+
+pub fn Cam.lobe_separation(self) -> Int { (@centerline(:intake) + @centerline(:exhaust)) / 2 }
+
+// A card's range lets neither valve's opening lie wholly within the other's.
+pub fn Cam.overlap(self) -> Int { max(@closes_at(:exhaust) - @opens_at(:intake), 0) }

@@ -3,8 +3,9 @@
 import markup
 import ./angles { CycleAngle, cycle, degree, half_turn, turn, within_cycle }
 import ./animation { Player, Rhythm, number }
+import ./cam { Valve }
 import ./linkage { Linkage }
-import ./strokes { Stroke, Valve }
+import ./strokes { Stroke }
 
 pub const half_width = 50.0  // to the outside of the cylinder's wall
 pub const wall_overhang = 10.0  // how far the wall goes below the piston pin's lowest point
@@ -85,7 +86,7 @@ fn gas_color(phase: Int) -> Text {
 // The intake is on the left, and the exhaust is its mirror image.
 fn Drawing.valve(self, valve: Valve) -> Html {
   rhythm = @over_cycle(10)
-  color = stroke_color(valve.open_during)
+  color = stroke_color(strokes.stroke_at(valve.stroke_start))
   flow = @player.animate(
     :opacity,
     rhythm,

@@ -123,13 +123,14 @@ fn run(options: Options) {
     is_stdout_taken = save_picture(svg, out.path(), source)
   }
 
-  text = [
+  var sections: List<Text> = [
     report.heading(engine),
     report.firing_section(timing),
     report.others_section(engine.tops(), timing, options.others),
     report.shake_section(engine),
-  ].join("\n")
-  print_report(text, is_stdout_taken)
+  ]
+  if engine.cam is some(cam) { sections.push(report.cam_section(cam)) }
+  print_report(sections.join("\n"), is_stdout_taken)
 }
 
 fn main() -> u8 {

@@ -162,3 +162,18 @@ test "refuses a cam that's out of range, or has only one line" with scenarios {
       == CommandResult { exit_code: 1, stderr: "cutaway: the cam's exhaust line is missing\n" }
   })
 }
+
+test "a cam adds its sections after the shake, and changes nothing before them" with scenarios {
+  with_tool(() => {
+    cam_report = """
+      Valve timing, in degrees after a cylinder's own spark
+        Intake opens at 380° and closes at 610°: duration 230°, centerline 135° after top
+        Exhaust opens at 120° and closes at 390°: duration 270°, centerline 105° before top
+        Overlap 10°, lobe separation 120°
+
+      """
+    description = "{v_twin}\nintake opens=-20 closes=70\nexhaust opens=60 closes=30"
+    expect run_command("-", input: description)
+      == CommandResult { stdout: "{v_twin_report}\n{cam_report}" }
+  })
+}

@@ -1,8 +1,21 @@
 // Slow and obvious versions of the spec's rules, and engines for the tests to share. Nothing here
 // calls the code that it checks.
 import ./angles { CycleAngle, TurnAngle }
+import ./cam { Cam, CardAngle, Lobe }
 
 pub fn in_degrees(angles: [Int]) -> List<TurnAngle> { angles.map(angle => angle * 1000) }
+
+pub fn card(
+  intake_opens: CardAngle,
+  intake_closes: CardAngle,
+  exhaust_opens: CardAngle,
+  exhaust_closes: CardAngle,
+) -> Cam {
+  Cam {
+    intake: Lobe { opens: intake_opens, closes: intake_closes },
+    exhaust: Lobe { opens: exhaust_opens, closes: exhaust_closes },
+  }
+}
 
 // Real cranks have many ties, which freely drawn angles almost never do.
 pub type DrawnTop = eighth(Eighth) | anywhere(TurnAngle)

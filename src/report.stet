@@ -1,6 +1,7 @@
 // The text that the command prints.
 import printf
 import ./angles { CycleAngle, TurnAngle }
+import ./cam { Cam, Valve }
 import ./choice { Refusal }
 import ./engine { Engine }
 import ./firing
@@ -50,6 +51,21 @@ pub fn shake_section(engine: Engine) -> Text {
   }
 
   text
+}
+
+pub fn cam_section(cam: Cam) -> Text {
+  """
+    Valve timing, in degrees after a cylinder's own spark
+      Intake {opening_text(cam, :intake)} after top
+      Exhaust {opening_text(cam, :exhaust)} before top
+      Overlap {angles.show(cam.overlap())}, lobe separation {angles.show(cam.lobe_separation())}
+
+    """
+}
+
+fn opening_text(cam: Cam, valve: Valve) -> Text {
+  "opens at {angles.show(cam.opens_at(valve))} and closes at {angles.show(cam.closes_at(valve))}:"
+    + " duration {angles.show(cam.duration(valve))}, centerline {angles.show(cam.centerline(valve))}"
 }
 
 pub fn rpm_text(engine: Engine) -> Text {

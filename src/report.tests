@@ -1,3 +1,5 @@
+import ./models { card }
+
 test "gaps that differ only by rounding are summed up" {
   sevenths: List<TurnAngle> = [0, 51_429, 102_857, 154_286, 205_714, 257_143, 308_571]
   expect summary(firing.most_even(sevenths))
@@ -9,4 +11,48 @@ test "counts the ways to fire, as a power once there are too many to write" {
   (size, expected) = each((1, "no other order."), (40, "549,755,813,888 ways"), (41, "2^40 ways"))
   tops = List.filled<TurnAngle>(size, 0)
   expect others_section(tops, firing.most_even(tops), 0).starts_with("This crank allows {expected}")
+}
+
+test "valve timing prints exactly, without trailing zeros" {
+  expect cam_section(card(28, 72, 78, 30)) == """
+    Valve timing, in degrees after a cylinder's own spark
+      Intake opens at 332° and closes at 612°: duration 280°, centerline 112° after top
+      Exhaust opens at 102° and closes at 390°: duration 288°, centerline 114° before top
+      Overlap 58°, lobe separation 113°
+
+    """
+
+  expect cam_section(card(45.1, 80, 85, 45)) == """
+    Valve timing, in degrees after a cylinder's own spark
+      Intake opens at 314.9° and closes at 620°: duration 305.1°, centerline 107.45° after top
+      Exhaust opens at 95° and closes at 405°: duration 310°, centerline 110° before top
+      Overlap 90.1°, lobe separation 108.725°
+
+    """
+}
+
+test "valves that are never open together have an overlap of 0°" {
+  expect cam_section(card(-16, 25, 28.5, -19)) == """
+    Valve timing, in degrees after a cylinder's own spark
+      Intake opens at 376° and closes at 565°: duration 189°, centerline 110.5° after top
+      Exhaust opens at 151.5° and closes at 341°: duration 189.5°, centerline 113.75° before top
+      Overlap 0°, lobe separation 112.125°
+
+    """
+
+  expect cam_section(card(-45, 135, 135, -45)) == """
+    Valve timing, in degrees after a cylinder's own spark
+      Intake opens at 405° and closes at 675°: duration 270°, centerline 180° after top
+      Exhaust opens at 45° and closes at 315°: duration 270°, centerline 180° before top
+      Overlap 0°, lobe separation 180°
+
+    """
+
+  expect cam_section(card(0, 0, 0, 0)) == """
+    Valve timing, in degrees after a cylinder's own spark
+      Intake opens at 360° and closes at 540°: duration 180°, centerline 90° after top
+      Exhaust opens at 180° and closes at 360°: duration 180°, centerline 90° before top
+      Overlap 0°, lobe separation 90°
+
+    """
 }

@@ -1,5 +1,6 @@
 // The four strokes of one cylinder. Its *phase* is how far the crank has turned since it fired.
 import ./angles { CycleAngle, cycle, degree, half_turn, turn, within_cycle, within_turn }
+import ./cam { Valve }
 import ./engine { Engine }
 import ./firing { Timing, is_allowed }
 
@@ -8,11 +9,6 @@ pub table Stroke | label: Str | start: CycleAngle {
   expel          | "expel"    | half_turn
   draw_in        | "draw in"  | turn
   squeeze        | "squeeze"  | turn + half_turn
-}
-
-pub table Valve | open_during: Stroke {
-  intake        | :draw_in
-  exhaust       | :expel
 }
 
 pub const full_lift = 1000
@@ -30,9 +26,9 @@ pub fn stroke_at(phase: CycleAngle) -> Stroke {
 // How far a valve is open, from 0 to `full_lift`. It rises and falls in one arch.
 pub fn lift(valve: Valve, phase: CycleAngle) -> Int {
   claim 0 <= result <= full_lift
-  claim (result > 0) == (0 < phase - valve.open_during.start < half_turn)
+  claim (result > 0) == (0 < phase - valve.stroke_start < half_turn)
 
-  if stroke_at(phase) != valve.open_during { return 0 }
+  if stroke_at(phase).start != valve.stroke_start { return 0 }
   done = phase % half_turn
   (4 * full_lift * done * (half_turn - done)).ceil_div(half_turn * half_turn)
 }
