@@ -129,7 +129,11 @@ fn run(options: Options) {
     report.others_section(engine.tops(), timing, options.others),
     report.shake_section(engine),
   ]
-  if engine.cam is some(cam) { sections.push(report.cam_section(cam)) }
+  if engine.cam is some(cam) {
+    sections.push(report.cam_section(cam))
+    sections.push(report.chart_section(cam, timing))
+  }
+
   print_report(sections.join("\n"), is_stdout_taken)
 }
 

@@ -171,9 +171,120 @@ test "a cam adds its sections after the shake, and changes nothing before them" 
         Exhaust opens at 120° and closes at 390°: duration 270°, centerline 105° before top
         Overlap 10°, lobe separation 120°
 
+      Set the valves in 2 stops
+        At 0°, as 1 fires: intake 1 2, exhaust 1
+        At 360°: intake none, exhaust 2
+
       """
     description = "{v_twin}\nintake opens=-20 closes=70\nexhaust opens=60 closes=30"
     expect run_command("-", input: description)
       == CommandResult { stdout: "{v_twin_report}\n{cam_report}" }
+  })
+}
+
+const v8 = """
+  name Cross-plane V8
+  stroke 88
+  piston 700
+  spacing 112
+  order 1-8-4-3-6-5-7-2
+  cylinder angle=45 crank=0 rod=145 row=1
+  cylinder angle=-45 crank=0 rod=145 row=1
+  cylinder angle=45 crank=90 rod=145 row=2
+  cylinder angle=-45 crank=90 rod=145 row=2
+  cylinder angle=45 crank=270 rod=145 row=3
+  cylinder angle=-45 crank=270 rod=145 row=3
+  cylinder angle=45 crank=180 rod=145 row=4
+  cylinder angle=-45 crank=180 rod=145 row=4
+  """
+
+fn chart_for(description: Str) -> Text {
+  (_, chart) = run_command("-", input: description).stdout.cut_text("\n\nSet the valves")
+  "Set the valves{chart else panic("the report has no chart")}"
+}
+
+test "the chart follows the chosen order" with scenarios {
+  with_tool(() => {
+    description = "{v8}\nintake opens=28 closes=72\nexhaust opens=78 closes=30"
+    expect chart_for(description) == """
+      Set the valves in 2 stops
+        At 0°, as 1 fires: intake 1 2 5 7, exhaust 1 3 4 8
+        At 360°, as 6 fires: intake 3 4 6 8, exhaust 2 5 6 7
+
+      """
+  })
+}
+
+test "a valve that's near open at both main stops is set at its own spark" with scenarios {
+  with_tool(() => {
+    description = "{v8}\nintake opens=45.1 closes=80\nexhaust opens=85 closes=45"
+    expect chart_for(description) == """
+      Set the valves in 4 stops
+        At 0°, as 1 fires: intake 1 2 7, exhaust 1 3 4 8
+        At 90°, as 8 fires: intake 8, exhaust none
+        At 360°, as 6 fires: intake 3 4 6, exhaust 2 5 6 7
+        At 450°, as 5 fires: intake 5, exhaust none
+
+      """
+  })
+}
+
+test "a stop names no cylinder if none fires then" with scenarios {
+  with_tool(() => {
+    description = """
+      name Inline three
+      stroke 82
+      piston 400
+      spacing 80
+      cylinder angle=0 crank=0 rod=137
+      cylinder angle=0 crank=240 rod=137
+      cylinder angle=0 crank=120 rod=137
+      exhaust closes=-19 opens=28.5
+      intake closes=25 opens=-16
+      """
+    expect chart_for(description) == """
+      Set the valves in 2 stops
+        At 0°, as 1 fires: intake 1 2, exhaust 1 3
+        At 360°: intake 3, exhaust 2
+
+      """
+  })
+}
+
+test "a stop with nothing to set is left out" with scenarios {
+  with_tool(() => {
+    description = """
+      name Thumper
+      stroke 80
+      piston 400
+      cylinder angle=0 crank=0 rod=140
+      intake opens=-45 closes=135
+      exhaust opens=135 closes=-45
+      """
+    expect chart_for(description) == """
+      Set the valves in 1 stop
+        At 0°, as 1 fires: intake 1, exhaust 1
+
+      """
+  })
+}
+
+test "a stop names all the cylinders that fire then" with scenarios {
+  with_tool(() => {
+    description = """
+      stroke 80
+      order 1+2-3
+      cylinder angle=0 crank=0 rod=140
+      cylinder angle=0 crank=0 rod=140
+      cylinder angle=0 crank=0 rod=140
+      intake opens=0 closes=0
+      exhaust opens=0 closes=0
+      """
+    expect chart_for(description) == """
+      Set the valves in 2 stops
+        At 0°, as 1+2 fire: intake 1 2, exhaust 1 2
+        At 360°, as 3 fires: intake 3, exhaust 3
+
+      """
   })
 }

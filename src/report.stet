@@ -2,9 +2,10 @@
 import printf
 import ./angles { CycleAngle, TurnAngle }
 import ./cam { Cam, Valve }
+import ./chart { Setting }
 import ./choice { Refusal }
 import ./engine { Engine }
-import ./firing
+import ./firing { Spark }
 import ./ranking
 import ./shake
 
@@ -66,6 +67,27 @@ pub fn cam_section(cam: Cam) -> Text {
 fn opening_text(cam: Cam, valve: Valve) -> Text {
   "opens at {angles.show(cam.opens_at(valve))} and closes at {angles.show(cam.closes_at(valve))}:"
     + " duration {angles.show(cam.duration(valve))}, centerline {angles.show(cam.centerline(valve))}"
+}
+
+pub fn chart_section(cam: Cam, timing: [CycleAngle]) -> Text {
+  sparks_at = firing.sparks(timing).group_by(spark => spark.time)
+  stops = chart.settings(cam, timing).chunks_by(setting => setting.time).map(stop => {
+    time = stop[0].time
+    landmark = if sparks_at.get(time) is some(sparks) { ", as {firing_text(sparks)}" } else { "" }
+    "  At {angles.show(time)}{landmark}: {to_set(stop, :intake)}, {to_set(stop, :exhaust)}\n"
+  })
+
+  "Set the valves in {stops.size.with_noun("stop", "stops")}\n{stops.join("")}"
+}
+
+fn firing_text(sparks: [Spark]) -> Text {
+  numbers = sparks.map(spark => "{spark.cylinder + 1}").join("+")
+  "{numbers} {if sparks.size == 1 { "fires" } else { "fire" }}"
+}
+
+fn to_set(stop: [Setting], valve: Valve) -> Text {
+  numbers = stop.filter(setting => setting.valve == valve).map(setting => "{setting.cylinder + 1}")
+  if numbers.is_empty() { "{valve} none" } else { "{valve} {numbers.join(" ")}" }
 }
 
 pub fn rpm_text(engine: Engine) -> Text {

@@ -41,8 +41,22 @@ EXTREMES = [
                    *[(0, 72 * at, 3000, at + 1) for at in range(5)]),
 ]
 
+
+def with_cam(description, *card):
+    return description + "intake opens={} closes={}\nexhaust opens={} closes={}\n".format(*card)
+
+
+# The longest, shortest, earliest and latest openings, ones that just meet, and ones between key frames.
+CAMS = [with_cam(odd_engine(size), *card) for size, card in (
+    (5, (135, 135, 135, 135)), (1, (-45, -45, -45, -45)), (2, (135, -45, 135, -45)),
+    (2, (-45, 135, -45, 135)), (1, (0, 0, 0, 0)), (1, (-12.5, 0.1, -0.1, 12.5)),
+    (6, (45.1, 134.9, 99.9, 33.3)), (3, (-16, 25, 28.5, -19)))]
+
+# Full lift at the top, with a long rod's piston lingering there, and cylinders that fire together.
+CAMS.append(with_cam(extreme_engine("stroke 80", *[(0, 0, 4000, 1)] * 3), 135, -45, -45, 135))
+
 EXAMPLES = [path.read_text(encoding="utf-8")
             for path in sorted((Path(__file__).resolve().parent.parent / "examples").glob("*.engine"))]
 assert EXAMPLES
 
-DESCRIPTIONS = EXAMPLES + [odd_engine(n) for n in (2, 5, 8)] + EXTREMES
+DESCRIPTIONS = EXAMPLES + [odd_engine(n) for n in (2, 5, 8)] + EXTREMES + CAMS

@@ -5,7 +5,7 @@ import re
 import subprocess
 
 from engines import DESCRIPTIONS
-from textbook import Engine, unevenness
+from textbook import Engine, degrees_text, unevenness
 
 
 def number(text):
@@ -48,9 +48,51 @@ def check_shake(report, engine):
             assert is_near(shown, max(abs(vector_at(time, part)) for time in times)), label
 
 
+def cam_lines(engine):
+    yield "Valve timing, in degrees after a cylinder's own spark"
+    centerlines = []
+    for valve, side in ("intake", "after"), ("exhaust", "before"):
+        opens, closes = engine.openings[valve]
+        centerlines.append(abs((opens + closes) / 2 - 360))
+        yield "  {} opens at {} and closes at {}: duration {}, centerline {} {} top".format(
+            valve.title(), *map(degrees_text, (opens, closes, closes - opens, centerlines[-1])), side)
+    yield f"  Overlap {degrees_text(engine.overlap())}, lobe separation {degrees_text(sum(centerlines) / 2)}"
+
+
+def chart_lines(engine, sparks):
+    def stop_for(valve, spark):
+        opens, closes = engine.openings[valve]
+
+        def margin(stop):
+            return round(min(max(spark + lap + opens - stop, stop - spark - lap - closes, 0)
+                             for lap in (-1440, -720, 0, 720)), 3)
+
+        best = max(0, 360, key=margin)
+        return best if margin(best) >= 45 else spark
+
+    plan = {valve: {cylinder: stop_for(valve, sparks[cylinder]) for cylinder in sparks}
+            for valve in engine.openings}
+    stops = sorted({*plan["intake"].values(), *plan["exhaust"].values()})
+    yield f"Set the valves in {len(stops)} stop{'s' * (len(stops) > 1)}"
+    for stop in stops:
+        firing, intake, exhaust = ([str(cylinder) for cylinder in sorted(times) if times[cylinder] == stop]
+                                   for times in (sparks, plan["intake"], plan["exhaust"]))
+        landmark = f", as {'+'.join(firing)} fire{'s' * (len(firing) == 1)}" if firing else ""
+        yield (f"  At {degrees_text(stop)}{landmark}:"
+               f" intake {' '.join(intake) or 'none'}, exhaust {' '.join(exhaust) or 'none'}")
+
+
+def check_cam(report, engine):
+    sparks = {int(cylinder): float(time)
+              for cylinder, time in re.findall(r"^ +(\d+) +([\d.]+)° ", report, re.MULTILINE)}
+    expected = ["", *cam_lines(engine), "", *chart_lines(engine, sparks)] if engine.card else []
+    assert report.partition("all, with counterweights")[2].splitlines()[1:] == expected
+
+
 for text in DESCRIPTIONS:
     print(text, flush=True)
     printed = subprocess.run([os.environ["PROGRAM"], "-"], input=text, encoding="utf-8",
                              stdout=subprocess.PIPE, check=True).stdout
     check_firing(printed, Engine(text))
     check_shake(printed, Engine(text))
+    check_cam(printed, Engine(text))

@@ -12,6 +12,10 @@ def toward(degrees):
     return cmath.rect(1, math.radians(degrees - 90))
 
 
+def degrees_text(degrees):
+    return f"{round(degrees, 3):g}°"
+
+
 def unevenness(timing):
     """The sum of the squared gaps between sparks, exactly, in thousandths of a degree."""
     times = sorted(round(time * 1000) % 720_000 for time in timing)
@@ -31,6 +35,14 @@ class Engine:
             {"row": number} | {key: float(value) for key, value in re.findall(r"(\w+)=(\S+)", line)}
             for number, line in enumerate(lines, 1)]
 
+        # When each valve opens and closes, in degrees after its cylinder's spark.
+        self.card = {valve: {key: float(value) for key, value in re.findall(r"(\w+)=(\S+)", fields)}
+                     for valve, fields in re.findall(r"^(intake|exhaust) (.*)", description, re.MULTILINE)}
+        self.openings = {"intake": (360, 540), "exhaust": (180, 360)}
+        for valve, numbers in self.card.items():
+            start, end = self.openings[valve]
+            self.openings[valve] = start - numbers["opens"], end + numbers["closes"]
+
         # How far the crank has turned from its described position when cylinder 1 fires.
         self.start = self.cylinders[0]["angle"] - self.cylinders[0]["crank"]
 
@@ -40,6 +52,15 @@ class Engine:
     def timings(self):
         """Every way to fire each cylinder at one of its two tops."""
         return product(*[(top, top + 360) for top in map(self.top, self.cylinders)])
+
+    def is_open(self, valve, phase):
+        opens, closes = self.openings[valve]
+        return opens < phase % 720 < closes
+
+    def overlap(self):
+        """By counting the tenths of a degree in which both valves are open."""
+        return sum(all(self.is_open(valve, (at + 0.5) / 10) for valve in self.openings)
+                   for at in range(7200)) / 10
 
     def spikes(self):
         """A short rod jerks its piston whenever the crank is square to the cylinder."""

@@ -10,7 +10,7 @@ import subprocess
 from itertools import permutations
 
 from engines import DESCRIPTIONS
-from textbook import Engine, toward, unevenness
+from textbook import Engine, degrees_text, toward, unevenness
 from viewer import Picture, Shapes, numbers
 
 SECONDS = 3.7
@@ -165,10 +165,6 @@ def check_labels(screen, cylinders):
     rows = [int(caption.text.split()[1]) for caption in captions]
     assert rows == sorted(rows)
     assert all(("front" in caption.text) == (at == 0) for at, caption in enumerate(captions))
-
-
-def degrees_text(degrees):
-    return f"{round(degrees, 3):g}°"
 
 
 def check_strip(frames, times, sparks, legend):
