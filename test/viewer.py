@@ -5,11 +5,12 @@ It knows nothing of engines. Points are complex numbers, and y points down.
 import math
 import re
 import xml.etree.ElementTree as ElementTree
+from bisect import bisect_right
 from collections import namedtuple
 from functools import cache
 
-# An animation with any other attribute, such as keyTimes, would play differently in a browser.
-UNDERSTOOD = {"attributeName", "type", "begin", "dur", "repeatCount", "values"}
+# An animation with any other attribute, such as calcMode, would play differently in a browser.
+UNDERSTOOD = {"attributeName", "type", "begin", "dur", "repeatCount", "keyTimes", "values"}
 
 
 @cache
@@ -28,12 +29,27 @@ def key_frames(values):
     return [paint(frame) if frame.startswith("#") else numbers(frame) for frame in values.split(";")]
 
 
+@cache
+def key_times(text):
+    """A browser ignores an animation whose times don't rise from 0 to 1."""
+    times = numbers(text)
+    assert times == sorted(times) and (times[0], times[-1]) == (0, 1)
+    return times
+
+
 def animated_value(animation, seconds):
     assert animation.attrib.keys() <= UNDERSTOOD
     frames = key_frames(animation.get("values"))
     [begin], [duration] = numbers(animation.get("begin")), numbers(animation.get("dur"))
     assert begin <= 0 and animation.get("repeatCount") == "indefinite"
-    at, fraction = divmod((seconds - begin) / duration % 1 * (len(frames) - 1), 1)
+    progress = (seconds - begin) / duration % 1
+    if "keyTimes" in animation.attrib:
+        times = key_times(animation.get("keyTimes"))
+        assert len(times) == len(frames)
+        at = bisect_right(times, progress) - 1
+        fraction = (progress - times[at]) / (times[at + 1] - times[at])
+    else:
+        at, fraction = divmod(progress * (len(frames) - 1), 1)
     return [a + (b - a) * fraction for a, b in zip(frames[int(at)], frames[int(at) + 1])]
 
 
