@@ -16,6 +16,14 @@ pub data Lobe { opens: CardAngle, closes: CardAngle }
 
 pub data Cam { intake: Lobe, exhaust: Lobe }
 
+// An engine that's described without a cam has each valve open for exactly its own stroke.
+pub const textbook = Cam {
+  intake: Lobe { opens: 0, closes: 0 },
+  exhaust: Lobe { opens: 0, closes: 0 },
+}
+
+pub const full_lift = 1000
+
 pub fn to_angle(degrees: CardAngle) -> Int { degrees.units * (degree / 10) }
 
 pub fn Cam.lobe(self, valve: Valve) -> Lobe {
@@ -50,3 +58,14 @@ pub fn Cam.lobe_separation(self) -> Int { (@centerline(:intake) + @centerline(:e
 
 // A card's range lets neither valve's opening lie wholly within the other's.
 pub fn Cam.overlap(self) -> Int { max(@closes_at(:exhaust) - @opens_at(:intake), 0) }
+
+// How far a valve is open, from 0 to `full_lift`. It rises and falls in one arch.
+pub fn Cam.lift(self, valve: Valve, phase: CycleAngle) -> Int {
+  claim 0 <= result <= full_lift
+  claim (result > 0) == (@opens_at(valve) < phase < @closes_at(valve))
+
+  done = phase - @opens_at(valve)
+  duration = @duration(valve)
+  if not (0 < done < duration) { return 0 }
+  (4 * full_lift * done * (duration - done)).ceil_div(duration * duration)
+}

@@ -3,6 +3,7 @@ import markup
 import vectors { Vec2, vec2 }
 import ./angles { CycleAngle, degree, radians, turn, within_turn }
 import ./animation { Player, Rhythm, number, place }
+import ./cam { textbook }
 import ./cylinder_drawing { Drawing, full_height, half_width, wall_overhang }
 import ./engine { Cylinder, Engine, Row }
 import ./linkage { Linkage }
@@ -154,7 +155,7 @@ fn draw_slice(
   for index in slice.cylinders {
     cylinder = engine.cylinders[index]
     linkage = drawn_linkage(engine, cylinder, arm)
-    drawing = Drawing { player, linkage, fires_at: timing[index] }
+    drawing = Drawing { player, linkage, cam: engine.cam else textbook, fires_at: timing[index] }
     necks.add(turned_to(cylinder.angle, index, "<path d='M0 0V{number(-linkage.rod)}'/>"))
     housings.add(turned_to(cylinder.angle, index, drawing.housing()))
     pistons.add(turned_to(cylinder.angle, index, drawing.piston_and_rod()))

@@ -3,7 +3,7 @@
 import markup
 import ./angles { CycleAngle, cycle, degree, half_turn, turn, within_cycle }
 import ./animation { Player, Rhythm, number }
-import ./cam { Valve }
+import ./cam { Cam, Valve, full_lift }
 import ./linkage { Linkage }
 import ./strokes { Stroke }
 
@@ -25,7 +25,7 @@ pub table stroke_color(stroke: Stroke) -> Str {
   :squeeze => "#9b7bea"
 }
 
-pub data Drawing { player: Player, linkage: Linkage, fires_at: CycleAngle }
+pub data Drawing { player: Player, linkage: Linkage, cam: Cam, fires_at: CycleAngle }
 
 // The height of the underside of the head.
 fn deck(linkage: Linkage) -> F64 { linkage.height(0) + crown_height + chamber_height }
@@ -85,24 +85,25 @@ fn gas_color(phase: Int) -> Text {
 
 // The intake is on the left, and the exhaust is its mirror image.
 fn Drawing.valve(self, valve: Valve) -> Html {
-  rhythm = @over_cycle(10)
+  corners: List<CycleAngle> = [@cam.opens_at(valve), @cam.peaks_at(valve), @cam.closes_at(valve)]
+  rhythm = Rhythm { ..@over_cycle(10), corners }
   color = stroke_color(strokes.stroke_at(valve.stroke_start))
   flow = @player.animate(
     :opacity,
     rhythm,
-    phase => number(opening(valve, phase).sqrt()),
+    phase => number(@opening(valve, phase).sqrt()),
     "<use href='#port' stroke='{color}'/>",
   )
   spring = @player.animate(
     :scale,
     rhythm,
-    phase => "1 {number(1 - opening(valve, phase) * valve_travel / spring_height)}",
+    phase => "1 {number(1 - @opening(valve, phase) * valve_travel / spring_height)}",
     "<use href='#spring'/>",
   )
   stem = @player.animate(
     :translate,
     rhythm,
-    phase => "0 {number(opening(valve, phase) * valve_travel)}",
+    phase => "0 {number(@opening(valve, phase) * valve_travel)}",
     "<use class='{valve}' href='#valve'/>",
   )
 
@@ -110,8 +111,8 @@ fn Drawing.valve(self, valve: Valve) -> Html {
   "<g transform='scale({side} 1)'>{flow}<g transform='translate(-22 -38)'>{spring}</g>{stem}</g>"
 }
 
-fn opening(valve: Valve, phase: Int) -> F64 {
-  F64(strokes.lift(valve, within_cycle(phase))) / F64(strokes.full_lift)
+fn Drawing.opening(self, valve: Valve, phase: Int) -> F64 {
+  F64(@cam.lift(valve, within_cycle(phase))) / F64(full_lift)
 }
 
 // The last key frame is dark, or the spark would fade in before the top.

@@ -55,7 +55,7 @@ class Engine:
 
     def is_open(self, valve, phase):
         opens, closes = self.openings[valve]
-        return opens < phase % 720 < closes
+        return round(opens, 3) < round(phase % 720, 3) < round(closes, 3)
 
     def overlap(self):
         """By counting the tenths of a degree in which both valves are open."""

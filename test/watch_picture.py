@@ -15,8 +15,9 @@ from viewer import Picture, Shapes, numbers
 
 SECONDS = 3.7
 
-# The textbook's strokes, from the spark on, each with the valve that's open during it.
-STROKES = {"burn": None, "expel": "exhaust", "draw in": "intake", "squeeze": None}
+# The textbook's strokes, from the spark on, and the one whose gas goes through each valve.
+STROKES = ["burn", "expel", "draw in", "squeeze"]
+FLOWS = {"intake": "draw in", "exhaust": "expel"}
 
 
 def look(picture, degrees):
@@ -94,14 +95,18 @@ def check_sparks(picture, frames, number, cylinder, fires_at):
     left, right = (look(picture, time).one("cursor").origin.real for time in (0, 719.999))
     assert abs((cursor.origin.real - left) / (right - left) * 720 - fires_at) < 0.1
 
-    for name, other, after in ("exhaust", "intake", 270), ("intake", "exhaust", 450):
-        parts = parts_of(look(picture, fires_at + after), number)
-        assert valve_drop(parts, name) > 10 and valve_drop(parts, other) < 1e-9
+
+def check_full_lift(picture, number, fires_at, engine, legend):
+    for name, (opens, closes) in engine.openings.items():
+        centerline = (opens + closes) / 2
+        parts = parts_of(look(picture, fires_at + centerline), number)
+        assert abs(valve_drop(parts, name) - 12) < 0.001, "a valve isn't wide open at its centerline"
+        check_valves(parts, engine, centerline, legend)
 
 
 def stroke_at(phase):
     """`phase` is in degrees since the spark."""
-    return list(STROKES)[int(phase % 720 // 180)]
+    return STROKES[int(phase % 720 // 180)]
 
 
 def read_legend(screen):
@@ -134,15 +139,17 @@ def check_gas(parts, cylinder, phase, legend):
     assert gas.opacity == 1
 
 
-def check_valves(parts, phase, legend):
-    stroke = stroke_at(phase)
+def check_valves(parts, engine, phase, legend):
     flows = [port for port in parts.named("#port") if "#head" not in port.names and port.opacity > 0]
     for name in "intake", "exhaust":
         is_open = valve_drop(parts, name) > 1e-9
-        assert is_open == (name == STROKES[stroke]), f"the {name} valve is wrong for {stroke}"
+        assert is_open == engine.is_open(name, phase), f"the {name} valve is wrong at {phase}°"
+        opens, closes = engine.openings[name]
+        arch = is_open * (1 - ((2 * (phase % 720) - opens - closes) / (closes - opens)) ** 2)
+        assert abs(valve_drop(parts, name) - 12 * arch) < 0.2, f"the {name} valve has the wrong lift"
         stem = parts.one(name).corners[0]
         colors = [flow.stroke for flow in flows if abs(flow.corners[0] - stem) < 25 * flow.scale]
-        assert colors == [legend[stroke]] * is_open, f"the flow doesn't match the {name} valve"
+        assert colors == [legend[FLOWS[name]]] * is_open, f"the flow doesn't match the {name} valve"
 
 
 def check_labels(screen, cylinders):
@@ -278,8 +285,15 @@ def check(description):
             times.append(near % 720)
             frames.append(look(picture, near))
 
+    # A cam's valves open and close between the usual key frames, and are nearest the piston at its top.
+    edges = [sparks[len(sparks)] + phase + side for valve in engine.card
+             for phase in (*engine.openings[valve], 360) for side in (-0.003, 0.003)]
+    for time in edges:
+        times.append(time % 720)
+        frames.append(look(picture, time))
+
     # The same rules hold for a still picture.
-    for time in 517.3, -100.7, sparks[len(sparks)] + 5.3:
+    for time in 517.3, -100.7, sparks[len(sparks)] + 5.3, *edges:
         still, _ = draw(description, "--still", f"{time:.3f}")
         times.append(time % 720)
         frames.append(look(still, 0))
@@ -290,13 +304,14 @@ def check(description):
     check_labels(frames[0], cylinders)
     check_strip(frames, times, sparks, legend)
     for number, cylinder in enumerate(cylinders, 1):
+        check_full_lift(picture, number, sparks[number], engine, legend)
         length = rod_length(parts_of(frames[0], number))
         for time, screen in zip(times, frames):
             parts, phase = parts_of(screen, number), time - sparks[number]
             assert abs(rod_length(parts) - length) < 1e-9, "the rod changed length"
             check_linkage(parts, cylinder, engine.stroke, engine.start + time)
             check_gas(parts, cylinder, phase, legend)
-            check_valves(parts, phase, legend)
+            check_valves(parts, engine, phase, legend)
 
     one_piston = abs(engine.push(cylinders[0], 0))
     check_dial(frames, times, "Shake", "N", engine.force, one_piston)
