@@ -25,6 +25,12 @@ pub table stroke_color(stroke: Stroke) -> Str {
   :squeeze => "#9b7bea"
 }
 
+// For marking when a valve is open. These have to stand out beside the strokes' colors.
+pub table valve_color(valve: Valve) -> Str {
+  :intake  => "#8ff0ff"
+  :exhaust => "#ffbe8a"
+}
+
 pub data Drawing { player: Player, linkage: Linkage, cam: Cam, fires_at: CycleAngle }
 
 // The height of the underside of the head.

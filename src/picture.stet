@@ -20,7 +20,7 @@ const dials_height = 2 * dial.size + gutter
 
 pub fn draw(engine: Engine, timing: [CycleAngle], player: Player) -> Text {
   (slices, slices_height) = cutaway.draw(engine, timing, player, dials_x - gutter - margin)
-  (firing_strip, strip_height) = strip.draw(timing, player, width - 2 * margin)
+  (firing_strip, strip_height) = strip.draw(timing, engine.cam, player, width - 2 * margin)
   body_height = max(slices_height, dials_height)
   strip_y = heading_height + body_height + gutter
   parts = [

@@ -1,9 +1,11 @@
 // The firing strip: the sparks and their gaps along the top, then each cylinder's strokes, with a
-// cursor that crosses them all once in two turns.
+// cursor that crosses them all once in two turns. With a cam, a bar for each valve runs under the
+// strokes.
 import markup
 import ./angles { CycleAngle, cycle, half_turn, within_cycle }
 import ./animation { Player, Rhythm, number, place }
-import ./cylinder_drawing { stroke_color }
+import ./cam { Cam, Valve }
+import ./cylinder_drawing { stroke_color, valve_color }
 import ./firing
 import ./strokes { Stroke }
 
@@ -11,18 +13,24 @@ const left = 84.0  // room for the lanes' names
 const right = 34.0
 const sparks_y = 62.0
 const lanes_y = 82.0
-const lane_height = 20.0
+const strokes_height = 20.0
+const valve_height = 6.0
+const valves_height = 2 * valve_height + 4
+const key_height = 26.0
 const axis_height = 32.0
 const digit_width = 8.0
 
 // Returns the drawing and its height.
-pub fn draw(timing: [CycleAngle], player: Player, width: F64) -> (Html, F64) {
+pub fn draw(timing: [CycleAngle], cam: Cam?, player: Player, width: F64) -> (Html, F64) {
   span = width - left - right
+  lane_height = strokes_height + if cam is none { 0 } else { valves_height }
   bottom = lanes_y + lane_height * F64(timing.size)
   var chart = spark_lane(timing, span)
   for at, spark in firing.sparks(timing) {
     name: Html = "<text class='end' x='-14' y='14' font-size='14'>{spark.cylinder + 1}</text>"
-    chart.add(place(0, lanes_y + lane_height * F64(at), "{name}{stroke_lane(spark.time, span)}"))
+    var lane = stroke_lane(spark.time, span)
+    if cam is some(given) { lane.add(valve_lane(given, spark.time, span)) }
+    chart.add(place(0, lanes_y + lane_height * F64(at), "{name}{lane}"))
   }
 
   for time in 0..=cycle by half_turn {
@@ -39,7 +47,12 @@ pub fn draw(timing: [CycleAngle], player: Player, width: F64) -> (Html, F64) {
     )
   )
 
-  height = bottom + axis_height
+  var height = bottom + axis_height
+  if cam is not none {
+    height += key_height
+    chart.add(place(0, height - 14, valve_key()))
+  }
+
   drawing: Html = """
     <rect class='card' width='{width}' height='{height}' rx='12'/>
     <text class='title' x='18' y='29'>Two turns of the crank</text>
@@ -72,25 +85,41 @@ fn stroke_lane(fires_at: CycleAngle, span: F64) -> Html {
     x = number(x_of(bar.from, span))
     width = number(x_of(bar.to - bar.from, span))
     color = stroke_color(bar.stroke)
-    lane.add("<rect x='{x}' width='{width}' y='1' height='{lane_height - 2}' fill='{color}'/>")
+    lane.add("<rect x='{x}' width='{width}' y='1' height='{strokes_height - 2}' fill='{color}'/>")
   }
 
-  "{lane}{place(x_of(fires_at, span), lane_height / 2, "<use href='#burst'/>")}"
+  "{lane}{place(x_of(fires_at, span), strokes_height / 2, "<use href='#burst'/>")}"
+}
+
+// Each valve has a line of its own, so where they overlap, one bar is over the other.
+fn valve_lane(cam: Cam, fires_at: CycleAngle, span: F64) -> Html {
+  var lane: Html = ""
+  for at, valve in Valve.all {
+    y = strokes_height + valve_height * F64(at)
+    for (from, to) in pieces(fires_at + cam.opens_at(valve), cam.duration(valve)) {
+      x = number(x_of(from, span))
+      width = number(x_of(to - from, span))
+      color = valve_color(valve)
+      lane.add("<rect x='{x}' width='{width}' y='{y}' height='{valve_height - 1}' fill='{color}'/>")
+    }
+  }
+
+  lane
 }
 
 data Bar { stroke: Stroke, from: Int, to: Int }
 
-// A stroke that runs off the end of the strip goes on at its start.
 fn bars(fires_at: CycleAngle) -> List<Bar> {
-  var bars = List<Bar>()
-  for stroke in Stroke.all {
-    from = within_cycle(fires_at + stroke.start)
-    to = from + half_turn
-    bars.push(Bar { stroke, from, to: min(to, cycle) })
-    if to > cycle { bars.push(Bar { stroke, from: 0, to: to - cycle }) }
-  }
+  Stroke.all.flat_map(stroke => {
+    pieces(fires_at + stroke.start, half_turn).map(((from, to)) => Bar { stroke, from, to })
+  })
+}
 
-  bars
+// A bar that runs off the end of the strip goes on at its start.
+fn pieces(start: Int, length: Int) -> List<(Int, Int)> {
+  from = within_cycle(start)
+  to = from + length
+  if to > cycle { [(from, cycle), (0, to - cycle)] } else { [(from, to)] }
 }
 
 fn legend(end: F64) -> Html {
@@ -105,4 +134,17 @@ fn legend(end: F64) -> Html {
   }
 
   legend
+}
+
+fn valve_key() -> Html {
+  var key: Html = ""
+  for at, valve in Valve.all {
+    entry: Html = """
+      <rect y='-8' width='28' height='{valve_height - 1}' fill='{valve_color(valve)}'/>
+      <text x='35' font-size='15'>{valve} open</text>
+      """
+    key.add(place(160 * F64(at), 0, entry))
+  }
+
+  key
 }

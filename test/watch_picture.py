@@ -174,11 +174,21 @@ def check_labels(screen, cylinders):
     assert all(("front" in caption.text) == (at == 0) for at, caption in enumerate(captions))
 
 
-def check_strip(frames, times, sparks, legend):
+def read_valve_key(screen, engine):
+    """Returns each valve's color, from the swatch just before its name."""
+    key = {name: screen.rectangle_at(screen.saying(f"{name} open").anchor - 14 - 5j).fill
+           for name in engine.card}
+    assert len({tuple(color) for color in [*key.values(), *read_legend(screen).values()]}) == 4 + len(key)
+    return key
+
+
+def check_strip(frames, times, engine, sparks, legend):
     """Reads the strip by its own axis and lane names, and compares it with the cylinders' sparks."""
     screen = frames[0]
     top, bottom = (corner.imag for corner in screen.one("cursor").corners)
-    texts = Shapes(text for text in screen.named("text") if text.anchor.imag > top)
+    key = read_valve_key(screen, engine)
+    texts = Shapes(text for text in screen.named("text")
+                   if text.anchor.imag > top and text.text not in [f"{name} open" for name in key])
     axis = Shapes(text for text in texts if text.anchor.imag > bottom)
     left, right = (axis.saying(text).anchor.real for text in ("0°", "720°"))
 
@@ -207,6 +217,15 @@ def check_strip(frames, times, sparks, legend):
         for time in times + edges:
             color = screen.rectangle_at(complex(x_of(time % 720), y)).fill
             assert color == legend[stroke_at(time - sparks[number])], "a lane shows the wrong stroke"
+
+        # A cam's valves each have a line under the strokes.
+        edges = [sparks[number] + phase + side for name in key
+                 for phase in engine.openings[name] for side in (-0.05, 0.05)]
+        for name, below in zip(sorted(key, reverse=True), (13, 19)):
+            for time in edges + [sparks[number] + 0.05 + 7.2 * at for at in range(100)]:
+                color = screen.rectangle_at(complex(x_of(time % 720), y + below)).fill
+                assert (color == key[name]) == engine.is_open(name, time - sparks[number]), \
+                    f"a lane is wrong about the {name} valve"
 
     # Along the top, any gap that's wide enough is labeled at its middle.
     starts = [sparks[number] for number in order]
@@ -302,7 +321,7 @@ def check(description):
     check_layout(picture, frames[0], cylinders)
     check_heading(frames[0], sparks)
     check_labels(frames[0], cylinders)
-    check_strip(frames, times, sparks, legend)
+    check_strip(frames, times, engine, sparks, legend)
     for number, cylinder in enumerate(cylinders, 1):
         check_full_lift(picture, number, sparks[number], engine, legend)
         length = rod_length(parts_of(frames[0], number))
