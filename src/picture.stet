@@ -1,8 +1,10 @@
 // Puts the whole SVG picture together: the cutaway, the dials on its right and the strip below.
+// With a cam, the strip makes room for the valve timing diagram.
 import markup
 import ./angles { CycleAngle }
 import ./animation { Player, number, place }
 import ./cutaway
+import ./diagram
 import ./dial { Dial }
 import ./engine { Engine }
 import ./report
@@ -20,25 +22,38 @@ const dials_height = 2 * dial.size + gutter
 
 pub fn draw(engine: Engine, timing: [CycleAngle], player: Player) -> Text {
   (slices, slices_height) = cutaway.draw(engine, timing, player, dials_x - gutter - margin)
-  (firing_strip, strip_height) = strip.draw(timing, engine.cam, player, width - 2 * margin)
+  (footer, footer_height) = strip_and_diagram(engine, timing, player)
   body_height = max(slices_height, dials_height)
-  strip_y = heading_height + body_height + gutter
+  footer_y = heading_height + body_height + gutter
   parts = [
     heading(engine, timing),
     place(margin, heading_height + (body_height - slices_height) / 2, slices),
     place(dials_x, heading_height, dials(engine, player)),
-    place(margin, strip_y, firing_strip),
+    place(margin, footer_y, footer),
   ]
 
   svg: Html = """
     <svg xmlns='http://www.w3.org/2000/svg' role='img' style='background: #111823'
-     viewBox='0 0 {width} {number(strip_y + strip_height + margin)}'>
+     viewBox='0 0 {width} {number(footer_y + footer_height + margin)}'>
     <title>{engine.name}</title>
     {shapes}<rect width='100%' height='100%' fill='#111823'/>
     {Html.join(parts)}</svg>
 
     """
   svg.xml()
+}
+
+// Returns the drawing and its height.
+fn strip_and_diagram(engine: Engine, timing: [CycleAngle], player: Player) -> (Html, F64) {
+  full_width = width - 2 * margin
+  cam = engine.cam else return strip.draw(timing, none, player, full_width)
+
+  diagram_x = full_width - diagram.width
+  (firing_strip, strip_height) = strip.draw(timing, cam, player, diagram_x - gutter)
+  (
+    "{firing_strip}{place(diagram_x, 0, diagram.draw(cam, player))}",
+    max(strip_height, diagram.height),
+  )
 }
 
 fn heading(engine: Engine, timing: [CycleAngle]) -> Html {

@@ -15,7 +15,7 @@ const sparks_y = 62.0
 const lanes_y = 82.0
 const strokes_height = 20.0
 const valve_height = 6.0
-const valves_height = 2 * valve_height + 4
+const valves_height = 2 * valve_height + 7
 const key_height = 26.0
 const axis_height = 32.0
 const digit_width = 8.0

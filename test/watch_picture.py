@@ -4,6 +4,7 @@
 It looks between key frames too, and knows nothing of the program but its classes and ids.
 """
 import cmath
+import math
 import os
 import re
 import subprocess
@@ -174,6 +175,12 @@ def check_labels(screen, cylinders):
     assert all(("front" in caption.text) == (at == 0) for at, caption in enumerate(captions))
 
 
+def panel(screen, title):
+    """The shapes on the card that has this title."""
+    card = screen.rectangle_at(screen.saying(title).anchor)
+    return Shapes(shape for shape in screen if card.covers(shape.origin))
+
+
 def read_valve_key(screen, engine):
     """Returns each valve's color, from the swatch just before its name."""
     key = {name: screen.rectangle_at(screen.saying(f"{name} open").anchor - 14 - 5j).fill
@@ -184,7 +191,7 @@ def read_valve_key(screen, engine):
 
 def check_strip(frames, times, engine, sparks, legend):
     """Reads the strip by its own axis and lane names, and compares it with the cylinders' sparks."""
-    screen = frames[0]
+    screen = panel(frames[0], "Two turns of the crank")
     top, bottom = (corner.imag for corner in screen.one("cursor").corners)
     key = read_valve_key(screen, engine)
     texts = Shapes(text for text in screen.named("text")
@@ -215,6 +222,8 @@ def check_strip(frames, times, engine, sparks, legend):
         assert has_sparks(y, [sparks[number]]), "a lane's spark is at the wrong time"
         edges = [sparks[number] + 180 * at + side for at in range(4) for side in (-0.05, 0.05)]
         for time in times + edges:
+            if key and abs(math.remainder(time - sparks[number], 180)) < 0.01:
+                continue  # A cam's frames come nearer a stroke's edge than the strip is rounded to.
             color = screen.rectangle_at(complex(x_of(time % 720), y)).fill
             assert color == legend[stroke_at(time - sparks[number])], "a lane shows the wrong stroke"
 
@@ -233,7 +242,7 @@ def check_strip(frames, times, engine, sparks, legend):
     labels = [text for text in texts if text.anchor.real > left and text.anchor.imag < top_lane]
     for start, end in zip(starts, starts[1:] + [720]):
         within = [label for label in labels if x_of(start) < label.anchor.real < x_of(end)]
-        assert len(within) == 1 or (end - start < 30 and not within)
+        assert len(within) == 1 or (x_of(end) - x_of(start) < 55.5 and not within)
         for label in within:
             assert label.text == degrees_text(end - start), "a gap has the wrong label"
             assert abs(label.anchor.real - x_of((start + end) / 2)) < 0.02
@@ -247,10 +256,7 @@ def check_heading(screen, sparks):
 
 def check_dial(frames, times, title, unit, vector_at, yardstick):
     """`vector_at` a time is what the dial should show, and `yardstick` what its ring stands for."""
-    screen = frames[0]
-    heading = screen.saying(title)
-    card = screen.rectangle_at(heading.anchor)
-    face = Shapes(shape for shape in screen if card.covers(shape.origin))
+    face = panel(frames[0], title)
     center = face.one("ring").center
     radius = abs(face.one("rule").corners[0] - center)
     peak = max(abs(vector_at(at / 4)) for at in range(1440))
@@ -271,6 +277,58 @@ def check_dial(frames, times, title, unit, vector_at, yardstick):
         [arrow] = [each for each in frame.named("arrow") if each.origin == center]
         tip = max(arrow.corners, key=lambda corner: abs(corner - center))
         assert is_at(tip, time, 0.02), f"the {title} arrow is wrong"
+
+
+def phases_along(points, center, start):
+    """Follows a curve clockwise around the center, from the turn on which it's nearest `start`."""
+    phases = [start]
+    for point in points:
+        phases.append(phases[-1] + math.degrees(cmath.phase((point - center) / toward(phases[-1]))))
+    assert phases[1:] == sorted(phases[1:]), "a curve turns back"
+    return phases[1:]
+
+
+def spans(points, center, start, end):
+    phases = phases_along(points, center, start)
+    return abs(phases[0] - start) < 0.02 and abs(phases[-1] - end) < 0.02
+
+
+def check_diagram(frames, times, engine, legend):
+    face = panel(frames[0], "Valve timing")
+    key = read_valve_key(frames[0], engine)
+    disc = face.named("circle")[0]
+    center, radius = disc.center, disc.size("r")
+    for word, direction in ("top", 0), ("bottom", 180):
+        mark = (face.saying(word).anchor - center) / toward(direction)
+        assert abs(mark.imag) < 0.01 and radius < mark.real < radius + 30, f"the {word} isn't marked"
+
+    def arc_in(color):
+        [arc] = [line for line in face.named("polyline") if line.stroke == color]
+        assert all(abs(point - center) < radius for point in arc.corners)
+        return arc.corners
+
+    for at, stroke in enumerate(STROKES):
+        assert spans(arc_in(legend[stroke]), center, 180 * at, 180 * at + 180)
+    for name, opening in engine.openings.items():
+        assert spans(arc_in(key[name]), center, *opening), f"the {name} arc is wrong"
+
+    label = face.saying(f"overlap {degrees_text(engine.overlap())}")
+    color = face.rectangle_at(label.anchor + 14 - 5j).fill
+    wedges = [shape.corners for shape in face.named("polyline") if shape.fill == color]
+    assert len(wedges) == (engine.overlap() > 0)
+    for tip, *edge in wedges:
+        assert tip == center and spans(edge, center, engine.openings["intake"][0], engine.openings["exhaust"][1])
+
+    # The pointer turns with cylinder 1's crank pin, and is on an arc just when that valve is open.
+    for time, frame in zip(times, frames):
+        pin, bead = parts_of(frame, 1).one("pin"), frame.one("bead")
+        turned = (pin.center - pin.origin) / toward(engine.cylinders[0]["angle"])
+        assert abs(cmath.phase((bead.origin - center) / toward(0) / turned)) < 0.001, "the pointer is wrong"
+        assert runs_between(frame.one("needle"), center, bead.origin, 0.02)
+        for name, opening in engine.openings.items():
+            if all(abs(time - end) > 5 for end in opening):
+                is_on_arc = any(map(bead.covers, arc_in(key[name])))
+                assert is_on_arc == engine.is_open(name, time), "the pointer is on the wrong turn"
 
 
 def check_layout(picture, screen, cylinders):
@@ -335,13 +393,16 @@ def check(description):
     one_piston = abs(engine.push(cylinders[0], 0))
     check_dial(frames, times, "Shake", "N", engine.force, one_piston)
     check_dial(frames, times, "Rocking", "Nm", engine.rocking, one_piston * engine.spacing / 1000)
+    if engine.card:
+        check_diagram(frames, times, engine, legend)
 
-    # The loop has no jump in it, and a still is the same as that moment of the loop.
+    # The loop has no jump in it, but for the marks that go back to the start of the cycle. A still is
+    # the same as that moment of the loop.
     still, _ = draw(description, "--still", "517.3")
     for first, second in ((look(picture, 0.001), look(picture, 719.999)),
                           (look(picture, 517.3), look(still, 0))):
         for one, other in zip(first, second, strict=True):
-            assert "cursor" in one.names or abs(one.center - other.center) < 0.5
+            assert one.names & {"cursor", "bead"} or abs(one.center - other.center) < 0.5
 
 
 for text in DESCRIPTIONS:

@@ -1,0 +1,109 @@
+// The round valve timing diagram. A direction on it is where the crank pin points, with the top
+// straight up. A valve can be open for more than a turn, so the cycle winds inward as a spiral.
+import markup
+import vectors { Vec2, vec2 }
+import ./angles { cycle, degree, half_turn, radians }
+import ./animation { Player, Rhythm, number, place }
+import ./cam { Cam, Valve }
+import ./cylinder_drawing { stroke_color, valve_color }
+import ./strokes { Stroke }
+
+pub const width = 540.0
+pub const height = 386.0
+const center_y = 204.0
+const rim = 132.0
+const start_radius = 114.0  // of the spiral, at the spark
+const end_radius = 46.0
+const overlap_color = "#3d4f3c"
+
+// How far a valve's arc runs outside the spiral.
+table offset(valve: Valve) -> F64 {
+  :intake  => -8.0
+  :exhaust => 8.0
+}
+
+pub fn draw(cam: Cam, player: Player) -> Html {
+  var face: Html = """
+    <circle r='{rim}' fill='#0b1018'/>{overlap_wedge(cam)}
+    <path class='rule' d='M0 {-rim - 6}V{rim + 6}'/>
+    <text class='middle' y='{-rim - 12}' font-size='15'>top</text>
+    <text class='middle' y='{rim + 22}' font-size='15'>bottom</text>
+    """
+  for stroke in Stroke.all {
+    face.add(arc(stroke.start, stroke.start + half_turn, 0, stroke_color(stroke), 3))
+  }
+
+  for valve in Valve.all {
+    face.add(arc(cam.opens_at(valve), cam.closes_at(valve), offset(valve), valve_color(valve), 9))
+  }
+
+  face.add(place(0, -start_radius, "<use href='#burst'/>"))
+  face.add(pointer(player))
+  """
+    <rect class='card' width='{width}' height='{height}' rx='12'/>
+    <text class='title' x='18' y='29'>Valve timing</text>
+    <rect x='{width - 32}' y='17' width='14' height='14' rx='3' fill='{overlap_color}'/>
+    <text class='end' x='{width - 39}' y='29' font-size='15'>overlap {angles.show(cam.overlap())}</text>
+    {place(width / 2, center_y, face)}
+    <text class='dim middle' x='{width / 2}' y='{height - 10}' font-size='13'>the pointer follows cylinder 1</text>
+    """
+}
+
+fn spiral_radius(phase: Int) -> F64 {
+  start_radius + (end_radius - start_radius) * F64(phase) / F64(cycle)
+}
+
+fn point_at(phase: Int, radius: F64) -> Vec2<F64> {
+  vec2(radians(phase).sin(), -radians(phase).cos()).scale(radius)
+}
+
+fn point_text(point: Vec2<F64>) -> Text { "{number(point.x)},{number(point.y)}" }
+
+// Points that are close enough together to look like a curve.
+fn curve(from: Int, to: Int, radius_at: fn(Int) -> F64) -> Text {
+  require from < to
+
+  count = (to - from).ceil_div(3 * degree)
+  points = List.filled_by(count + 1, at => {
+    phase = from + (to - from) * at / count
+    point_text(point_at(phase, radius_at(phase)))
+  })
+
+  points.join(" ")
+}
+
+fn arc(from: Int, to: Int, outside: F64, color: Str, thickness: F64) -> Html {
+  points = curve(from, to, phase => spiral_radius(phase) + outside)
+  "<polyline points='{points}' fill='none' stroke='{color}' stroke-width='{thickness}'/>"
+}
+
+fn overlap_wedge(cam: Cam) -> Html {
+  if cam.overlap() == 0 { return "" }
+
+  edge = curve(cam.opens_at(:intake), cam.closes_at(:exhaust), _ => rim)
+  "<polyline points='0,0 {edge}' fill='{overlap_color}'/>"
+}
+
+// Time is counted from cylinder 1's spark, so it's also that cylinder's phase. The pointer's bead
+// rides the spiral, to show which of the two turns it's on.
+fn pointer(player: Player) -> Html {
+  rhythm = Rhythm { from: 0, period: cycle, step: cycle }
+  bead = player.animate(
+    :translate,
+    rhythm,
+    phase => "0 {number(-spiral_radius(phase))}",
+    "<rect class='bead' x='-4' y='-15' width='8' height='30' rx='4' fill='#fff' stroke='#111823'/>",
+  )
+  needle = player.animate(
+    :scale,
+    rhythm,
+    phase => "1 {number(spiral_radius(phase))}",
+    "<rect class='needle' x='-1' y='-1' width='2' height='1' fill='#fff'/>",
+  )
+  player.animate(
+    :rotate,
+    rhythm,
+    phase => number(F64(phase) / F64(degree), 3),
+    "{needle}{bead}<circle r='4' fill='#fff'/>",
+  )
+}
