@@ -2,7 +2,7 @@
 // straight up. A valve can be open for more than a turn, so the cycle winds inward as a spiral.
 import markup
 import vectors { Vec2, vec2 }
-import ./angles { cycle, degree, half_turn, radians }
+import ./angles { cycle, degree, half_turn, radians, turn, within_turn }
 import ./animation { Player, Rhythm, number, place }
 import ./cam { Cam, Valve }
 import ./cylinder_drawing { stroke_color, valve_color }
@@ -14,6 +14,8 @@ const center_y = 204.0
 const rim = 132.0
 const start_radius = 114.0  // of the spiral, at the spark
 const end_radius = 46.0
+const label_x = rim + 16
+const label_height = 58.0
 const overlap_color = "#3d4f3c"
 
 // How far a valve's arc runs outside the spiral.
@@ -22,6 +24,9 @@ table offset(valve: Valve) -> F64 {
   :exhaust => 8.0
 }
 
+// One end of a valve's arc. The cam card measures it from `dead_center`, a top or a bottom.
+data End { valve: Valve, is_opening: Bool, phase: Int, dead_center: Int }
+
 pub fn draw(cam: Cam, player: Player) -> Html {
   var face: Html = """
     <circle r='{rim}' fill='#0b1018'/>{overlap_wedge(cam)}
@@ -29,6 +34,8 @@ pub fn draw(cam: Cam, player: Player) -> Html {
     <text class='middle' y='{-rim - 12}' font-size='15'>top</text>
     <text class='middle' y='{rim + 22}' font-size='15'>bottom</text>
     """
+  face.add(labels(ends(cam).filter(end => end.is_on_left()), -1))
+  face.add(labels(ends(cam).filter(end => not end.is_on_left()), 1))
   for stroke in Stroke.all {
     face.add(arc(stroke.start, stroke.start + half_turn, 0, stroke_color(stroke), 3))
   }
@@ -82,6 +89,66 @@ fn overlap_wedge(cam: Cam) -> Html {
 
   edge = curve(cam.opens_at(:intake), cam.closes_at(:exhaust), _ => rim)
   "<polyline points='0,0 {edge}' fill='{overlap_color}'/>"
+}
+
+fn ends(cam: Cam) -> List<End> {
+  var ends = List<End>()
+  for valve in Valve.all {
+    start = valve.stroke_start
+    ends.push(End { valve, is_opening: true, phase: cam.opens_at(valve), dead_center: start })
+    ends.push(End {
+      valve,
+      is_opening: false,
+      phase: cam.closes_at(valve),
+      dead_center: start + half_turn,
+    })
+  }
+
+  ends
+}
+
+fn End.is_on_left(self) -> Bool {
+  if @phase % half_turn == 0 { @valve is :intake } else { within_turn(@phase) > half_turn }
+}
+
+fn End.on_rim(self) -> Vec2<F64> { point_at(@phase, rim) }
+
+// As in "before top". A card's negative number is on the other side.
+fn End.side_text(self) -> Text {
+  is_before = if @phase == @dead_center { @is_opening } else { @phase < @dead_center }
+  landmark = if @dead_center % turn == 0 { "top" } else { "bottom" }
+  if is_before { "before {landmark}" } else { "after {landmark}" }
+}
+
+// Ends can be at the very same angle, so their labels go in a column beside the diagram. Each is
+// level with its end, unless it has to make room for the others. `side` is -1 for the left.
+fn labels(ends: [End], side: F64) -> Html {
+  var column: Html = "", highest = -rim
+  for at, end in ends.sorted_by(end => end.on_rim().y) {
+    lowest = rim - label_height * F64(ends.size - 1 - at)
+    y = min(max(end.on_rim().y, highest), lowest)
+    column.add(label(end, vec2(side * label_x, y)))
+    highest = y + label_height
+  }
+
+  column
+}
+
+fn label(end: End, at: Vec2<F64>) -> Html {
+  color = valve_color(end.valve)
+  on_arc = point_at(end.phase, spiral_radius(end.phase) + offset(end.valve))
+  leader = [on_arc, end.on_rim(), at].map(point => point_text(point)).join(" ")
+  (anchor, gap) = if at.x < 0 { ("end", -6.0) } else { ("start", 6.0) }
+  verb = if end.is_opening { "opens" } else { "closes" }
+  words: Html = """
+    <g class='label' text-anchor='{anchor}'><text y='-13' font-size='14'>{end.valve} {verb}</text>
+    <text y='7' font-size='19' font-weight='700'>{angles.show((end.phase - end.dead_center).abs())}</text>
+    <text class='dim' y='23' font-size='14'>{end.side_text()}</text></g>
+    """
+  """
+    <polyline class='leader' points='{leader}' fill='none' stroke='{color}'/>
+    {place(at.x + gap, at.y, words)}
+    """
 }
 
 // Time is counted from cylinder 1's spark, so it's also that cylinder's phase. The pointer's bead

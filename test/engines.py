@@ -50,7 +50,9 @@ def with_cam(description, *card):
 CAMS = [with_cam(odd_engine(size), *card) for size, card in (
     (5, (135, 135, 135, 135)), (1, (-45, -45, -45, -45)), (2, (135, -45, 135, -45)),
     (2, (-45, 135, -45, 135)), (1, (0, 0, 0, 0)), (1, (-12.5, 0.1, -0.1, 12.5)),
-    (6, (45.1, 134.9, 99.9, 33.3)), (3, (-16, 25, 28.5, -19)))]
+    (6, (45.1, 134.9, 99.9, 33.3)), (3, (-16, 25, 28.5, -19)),
+    # All four ends of the arcs on one side of the diagram, some of them at the same angle.
+    (1, (134.9, 45.1, -45, -44.9)), (1, (-45, -45, 135, 45)), (1, (0.1, 135, -45, -0.1)))]
 
 # Full lift at the top, with a long rod's piston lingering there, and cylinders that fire together.
 CAMS.append(with_cam(extreme_engine("stroke 80", *[(0, 0, 4000, 1)] * 3), 135, -45, -45, 135))

@@ -293,6 +293,29 @@ def spans(points, center, start, end):
     return abs(phases[0] - start) < 0.02 and abs(phases[-1] - end) < 0.02
 
 
+def check_card_labels(face, engine, arcs):
+    """Each number is led to its own end of an arc, and is clear of the disc and of the other labels."""
+    card, disc = face.one("card"), face.named("circle")[0]
+    places = []
+    for name, verb, sides, landmark in (("intake", "opens", ("before", "after"), "top"),
+                                        ("intake", "closes", ("after", "before"), "bottom"),
+                                        ("exhaust", "opens", ("before", "after"), "bottom"),
+                                        ("exhaust", "closes", ("after", "before"), "top")):
+        number, at = engine.card[name][verb], face.saying(f"{name} {verb}").origin
+        assert [text.text for text in face.named("label") if text.origin == at] == \
+            [f"{name} {verb}", degrees_text(abs(number)), f"{sides[number < 0]} {landmark}"]
+        [leader] = [line for line in face.named("leader") if abs(line.corners[-1] - at) < 7]
+        assert abs(leader.corners[0] - arcs[name][0 if verb == "opens" else -1]) < 0.02
+
+        # A label is three lines, which reach up to 110 away from the disc in a wide font.
+        across = (at - disc.center).real
+        assert abs(across) > disc.size("r") and card.covers(at + math.copysign(110, across) + 27j)
+        assert at.imag - 27 > face.saying("Valve timing").anchor.imag + 5
+        places.append(at)
+
+    assert all(abs(one - other) > 54 for one, other in permutations(places, 2)), "two labels overlap"
+
+
 def check_diagram(frames, times, engine, legend):
     face = panel(frames[0], "Valve timing")
     key = read_valve_key(frames[0], engine)
@@ -303,7 +326,7 @@ def check_diagram(frames, times, engine, legend):
         assert abs(mark.imag) < 0.01 and radius < mark.real < radius + 30, f"the {word} isn't marked"
 
     def arc_in(color):
-        [arc] = [line for line in face.named("polyline") if line.stroke == color]
+        [arc] = [line for line in face.named("polyline") if line.stroke == color and "leader" not in line.names]
         assert all(abs(point - center) < radius for point in arc.corners)
         return arc.corners
 
@@ -311,6 +334,8 @@ def check_diagram(frames, times, engine, legend):
         assert spans(arc_in(legend[stroke]), center, 180 * at, 180 * at + 180)
     for name, opening in engine.openings.items():
         assert spans(arc_in(key[name]), center, *opening), f"the {name} arc is wrong"
+
+    check_card_labels(face, engine, {name: arc_in(key[name]) for name in key})
 
     label = face.saying(f"overlap {degrees_text(engine.overlap())}")
     color = face.rectangle_at(label.anchor + 14 - 5j).fill
