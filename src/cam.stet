@@ -1,6 +1,6 @@
 // The cam, which says when the valves open and close. Every cylinder has the same one, so its times
 // are phases: how far the crank has turned since that cylinder fired.
-import ./angles { CycleAngle, degree, half_turn, turn }
+import ./angles { CycleAngle, cycle, degree, half_turn, turn }
 
 pub table Valve | stroke_start: CycleAngle {
   intake        | turn
@@ -24,7 +24,7 @@ pub const textbook = Cam {
 
 pub const full_lift = 1000
 
-pub fn to_angle(degrees: CardAngle) -> Int { degrees.units * (degree / 10) }
+fn to_angle(degrees: CardAngle) -> Int { degrees.units * (degree / 10) }
 
 pub fn Cam.lobe(self, valve: Valve) -> Lobe {
   match valve {
@@ -44,7 +44,11 @@ pub fn Cam.closes_at(self, valve: Valve) -> CycleAngle {
 pub fn Cam.duration(self, valve: Valve) -> Int { @closes_at(valve) - @opens_at(valve) }
 
 // A card has only tenths of a degree, so no halving here has to round.
-pub fn Cam.peaks_at(self, valve: Valve) -> CycleAngle { (@opens_at(valve) + @closes_at(valve)) / 2 }
+pub fn Cam.peaks_at(self, valve: Valve) -> CycleAngle {
+  claim result - @opens_at(valve) == @closes_at(valve) - result
+
+  (@opens_at(valve) + @closes_at(valve)) / 2
+}
 
 // The intake's is after the top between the two valves' strokes, and the exhaust's is before it.
 pub fn Cam.centerline(self, valve: Valve) -> Int {
@@ -54,18 +58,55 @@ pub fn Cam.centerline(self, valve: Valve) -> Int {
   }
 }
 
-pub fn Cam.lobe_separation(self) -> Int { (@centerline(:intake) + @centerline(:exhaust)) / 2 }
+pub fn Cam.lobe_separation(self) -> Int {
+  claim 2 * result == @centerline(:intake) + @centerline(:exhaust)
+
+  (@centerline(:intake) + @centerline(:exhaust)) / 2
+}
 
 // A card's range lets neither valve's opening lie wholly within the other's.
-pub fn Cam.overlap(self) -> Int { max(@closes_at(:exhaust) - @opens_at(:intake), 0) }
+pub fn Cam.overlap(self) -> Int {
+  claim result == max(
+    min(@closes_at(:intake), @closes_at(:exhaust)) - max(@opens_at(:intake), @opens_at(:exhaust)),
+    0,
+  )
+
+  max(@closes_at(:exhaust) - @opens_at(:intake), 0)
+}
 
 // How far a valve is open, from 0 to `full_lift`. It rises and falls in one arch.
 pub fn Cam.lift(self, valve: Valve, phase: CycleAngle) -> Int {
   claim 0 <= result <= full_lift
   claim (result > 0) == (@opens_at(valve) < phase < @closes_at(valve))
+  claim if phase == @peaks_at(valve) { result == full_lift }
 
-  done = phase - @opens_at(valve)
-  duration = @duration(valve)
-  if not (0 < done < duration) { return 0 }
-  (4 * full_lift * done * (duration - done)).ceil_div(duration * duration)
+  if not (@opens_at(valve) < phase < @closes_at(valve)) { return 0 }
+  arch(phase - @opens_at(valve), @closes_at(valve) - phase)
+}
+
+// The lift at a point this far from the opening and from the closing. It's rounded up, so that a
+// valve that's only just open doesn't look shut.
+fn arch(done: CycleAngle, left: CycleAngle) -> Int {
+  require done > 0, left > 0
+  claim 0 < result <= full_lift
+  claim if done == left { result == full_lift }
+
+  square = (done + left) * (done + left)
+  prove square - 4 * done * left == (done - left) * (done - left)
+  prove 0 < 4 * done * left <= square
+  (4 * full_lift * done * left).ceil_div(square)
+}
+
+// The valves follow the card, whatever the table and the helpers above say. Its unit is a tenth of
+// a degree.
+pub proof fn valves_follow_card(cam: Cam, phase: CycleAngle) {
+  claim (cam.lift(:intake, phase) > 0)
+    == (360_000 - 100 * cam.intake.opens.units < phase < 540_000 + 100 * cam.intake.closes.units)
+  claim (cam.lift(:exhaust, phase) > 0)
+    == (180_000 - 100 * cam.exhaust.opens.units < phase < 360_000 + 100 * cam.exhaust.closes.units)
+}
+
+// No cam lets the flame into a port as the charge is lit.
+pub proof fn valves_are_shut_near_spark(cam: Cam, valve: Valve, phase: CycleAngle) {
+  claim if phase <= 45 * degree or phase >= cycle - 45 * degree { cam.lift(valve, phase) == 0 }
 }

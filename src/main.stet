@@ -18,6 +18,7 @@ claim before picture.draw(drawn, timing, _) {
 }
 
 claim before report.firing_section(timing) { choice.choose(_) returned timing }
+claim before report.chart_section(_, timing) { choice.choose(_) returned timing }
 claim before io.save_or_print(_, _) { picture.draw returned _ }
 claim never uses files except [files.read, io.save_or_print]
 

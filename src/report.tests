@@ -56,3 +56,16 @@ test "valves that are never open together have an overlap of 0°" {
 
     """
 }
+
+test "any chart can be printed, and names every valve once" (cam: Cam, timing: List<CycleAngle>) {
+  var intakes = List<Int>(), exhausts = List<Int>()
+  for stop in chart_section(cam, timing).lines()[1..] {
+    (_, some(lists)) = stop.cut_text(": intake ") else panic("a stop has two lists")
+    (intake, some(exhaust)) = lists.cut_text(", exhaust ") else panic("a stop has two lists")
+    intakes.append(intake.words().filter_map(word => word.to_int()))
+    exhausts.append(exhaust.words().filter_map(word => word.to_int()))
+  }
+
+  numbers = List.filled_by(timing.size, at => at + 1)
+  expect intakes.sorted() == numbers and exhausts.sorted() == numbers
+}
