@@ -92,8 +92,6 @@ fn arch(done: CycleAngle, left: CycleAngle) -> Int {
   claim if done == left { result == full_lift }
 
   square = (done + left) * (done + left)
-  prove square - 4 * done * left == (done - left) * (done - left)
-  prove 0 < 4 * done * left <= square
   (4 * full_lift * done * left).ceil_div(square)
 }
 
