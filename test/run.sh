@@ -15,3 +15,9 @@ awk 'BEGIN {
 grep -q 'evenly every 0.36°' report
 test "$(grep -c 'Just as even' report)" = 7
 test "$(grep -o "class='piston'" long.svg | wc -l)" -eq 2000
+
+# With the longest cam, nearly every spark needs a stop of its own, and all 4,000 valves are listed.
+printf 'intake opens=134.9 closes=134.9\nexhaust opens=134.9 closes=134.9\n' >> long.engine
+"$PROGRAM" long.engine -o long.svg > report
+test "$(sed -n 's/^  At .*: //p' report | grep -oE '[0-9]+' | wc -l)" -eq 4000
+test "$(grep -o "class='intake'" long.svg | wc -l)" -eq 2000
