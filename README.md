@@ -6,11 +6,16 @@ and draws it running as a looping SVG that any browser plays. Build it with `ste
     tmp/main examples/radial-9.engine -o slow.svg --seconds 12 # 12 seconds for the two turns
     tmp/main examples/v-twin.engine -o handout.svg --still 405 # one frame, as cylinder 2 fires
     tmp/main examples/inline-6.engine --others 31              # every order that the crank allows
+    tmp/main examples/v8-cam.engine -o cam.svg                 # with valve timing and a setting chart
 
 The report has the firing order, the next most even ones, and the peak shake by its parts. The
 picture has a cutaway of each row of cylinders, a strip of the strokes and sparks, and two arrows.
 **Shake** is the force that's left over from all the pistons. **Rocking** is how they seesaw the
 engine about its middle, and points the way that the front end is pushed.
+
+With a cam, the report adds the valve timing and a chart for setting valve clearances. In the
+picture, the valves follow the cam, each lane of the strip shows when they're open, and a round
+valve timing diagram has a pointer that follows cylinder 1.
 
 With `-o /dev/stdout` the picture can be piped on, and the report goes to standard error.
 
@@ -37,22 +42,40 @@ numbered from 1 in the order of their lines. A `#` begins a comment, even in a n
 - `order` picks among equally even orders, as in `1-5-3-6-2-4`. A `+` joins cylinders that fire
   together. An order that the crank doesn't allow, or that's less even than the best, is refused.
 
+### The cam
+Without a cam, each valve is open for exactly its own stroke. To give every cylinder one, add both of
+these lines, in crank degrees as on a cam card:
+
+    intake opens=28 closes=72    # 28° before the top, and 72° after the bottom
+    exhaust opens=78 closes=30   # 78° before the bottom, and 30° after the top
+
+Each number is from -45 to 135, with one decimal at most. A negative one means the other side.
+
+The chart's main stops are 0° and 360°, where the timing mark lines up. Each valve is set at
+whichever is further from any time when it's open, and a tie goes to 0°. If even that is under 45°
+away, the valve is set at its own cylinder's spark.
+
 ## What's proved, and what's tested
 Proved for any number of cylinders, whenever the program gives an answer:
 - Every cylinder fires exactly once in two turns, with its crank pin pointing straight up the
   cylinder, just as its squeeze ends. Cylinder 1 fires at 0°, and the crank turns as one piece.
-- Both valves are shut from the start of the squeeze to the end of the burn. The exhaust valve is
-  open for just the half turn after that, and the intake valve for just the next.
+- A valve is open just between its cam's opening and closing, with full lift halfway. Whatever the
+  cam, both valves are shut for 45° to each side of the spark.
+- With a cam of all zeros, which stands in when none is given, both valves are shut from the start
+  of the squeeze to the end of the burn. The exhaust valve is open for just the half turn after
+  that, and the intake valve for just the next.
+- The chart sets every valve exactly once, with the crank at least 45° from where that valve is
+  open. A valve's stop is 0° or 360° if either is that far, and otherwise its own spark.
 - No other choice of turns is more even than the chosen one, going by the sum of the squared gaps
   between sparks. That holds with an `order` line too.
-- That timing is the one that's handed to the picture and to the report's firing order. Nothing is
-  drawn or saved once a description or its order has been refused.
+- That timing is the one that's handed to the picture, the report's firing order and the chart.
+  Nothing is drawn or saved once a description or its order has been refused.
 - Rods never change length: at any crank angle, the piston's worked-out place is one rod's length
   from its crank pin, to better than one part in ten billion. The rod's length for the picture is
   in scale with the stroke, and its only animations are a slide and a swing.
 
 The proofs stop at the numbers that the program works out. They don't cover the SVG or the text
-that's made from them, or that each cylinder's drawing is given its own spark and crank angle.
+that's made from them, or that each cylinder's drawing is given its own spark, crank angle and cam.
 The proof about rods also rests on two things that are checked on every call: that a sine and a
 cosine make a point on a circle, which a test tries for every angle, and that the lengths are in
 range, which a test tries at the extremes.
@@ -66,11 +89,15 @@ These are only tested:
 - That `-o` doesn't replace the description, and that the picture and the report each arrive whole.
   test/route_files.py tries links, pipes and redirections.
 - The angle at which a rod is drawn, which has to bring its end onto the crank pin.
-- The report's firing table and shake, which test/read_report.py compares with a separate model.
+- The report's firing table, shake, valve timing and chart, which test/read_report.py compares with
+  a separate model. That includes which of 0° and 360° a valve gets when both would do.
 - The picture. test/watch_picture.py plays the saved SVG, between key frames too, and reads stills.
   - Each rod, with its shank, keeps its length and joins its piston to its crank pin.
   - Each spark comes once, at the top, with the valves shut.
-  - The valves, the gas's color and each lane of the strip show the stroke that the cylinder is in.
+  - The gas's color and each lane of the strip show the stroke that the cylinder is in.
+  - The valves, their ports' flow and their bars in the strip follow the cam, and no valve is drawn
+    into its piston.
+  - The diagram's arcs, overlap, labels and pointer match the cam, and its labels keep apart.
   - The cylinders, rows, lanes and gaps have the right labels.
   - On both dials, the arrow, its trace, the ring and the peak match that model.
   - No cylinder or panel is cut off, or drawn over another.
