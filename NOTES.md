@@ -1,7 +1,15 @@
 # Notes
 
 ## Open questions about the spec
-None.
+- **What should happen when an advance leaves a valve open at the spark?** The advance's range allows
+  it, as with `exhaust opens=135` and `advance 45.1`, or `intake closes=135` and `advance -45.1`. Rule 2
+  forbids it, so we refuse just those descriptions, at the advance's line. A valve that opens or
+  closes exactly at the spark is shut then, and is accepted. To show a belt that has slipped further,
+  rule 2 would need an exception.
+- **Where is a valve set if an advance brings it within 45° of its own spark?** If neither 0° nor 360°
+  will do either, the chart's old fallback, that spark, would break rule 8. So we set the valve with
+  its piston at the bottom: half a turn after its spark for an intake, and half a turn before for an
+  exhaust. The alternative is to refuse such an advance.
 
 ## Rules that must always hold
 1. Every cylinder fires exactly once in two turns of the crank.
@@ -10,17 +18,19 @@ None.
 4. A rod never changes length, and stays joined to its crank pin and its piston.
 5. The shake is the sum of the forces of the moving pistons, so a balanced engine shows none.
 6. An engine that couldn't turn, or a description with a mistake in it, is refused and not drawn.
-7. A valve is open only between its cam's opening and closing, in the loop too. Without a cam,
-   that's exactly its own stroke.
+7. A valve is open only between its cam's opening and closing as installed, in the loop too. Without
+   a cam, that's exactly its own stroke.
 8. The chart sets every valve exactly once, at least 45° of crank from being open.
+9. An advance moves every opening and closing by the same amount, so the durations, the overlap and
+   the lobe separation never change.
+10. Strokes, sparks, the firing order and the shake don't depend on the cam or its advance.
 
 ## Other rules that a user would notice
 - Evenness is the least sum of squared gaps, compared exactly. So the chosen order needn't have the
   shortest longest gap, and a difference that only comes from rounded angles counts as less even.
 - The shake has one decimal, and counts the pistons alone. One line of the report shows what's left
   after ideal counterweights, which cancel the part of each piston's force that turns with its pin.
-- Strokes, sparks, the firing order and the shake don't depend on the cam. The gas's color shows the
-  stroke, whichever valves are open.
+- The gas's color shows the stroke, whichever valves are open.
 - Times are degrees after cylinder 1 fires. Two timings that only swap the turns count as one.
 - Without an `order` line, the pick among equally even orders is fixed, but needn't be a maker's.
 - Gaps that are within a degree of each other are reported as "almost evenly".
@@ -37,11 +47,16 @@ None.
   one row that would still overlap are drawn in separate slices.
 - A spark stays on screen for about 30° after the top, so that it can be seen. The gas glows
   meanwhile. In the loop, the gas fades to the next stroke's color over a stroke's last 10°, except
-  before the spark.
+  before the spark. An exhaust valve that's advanced far enough begins to open while the spark shows.
 - Zeros after a number's last allowed decimal are ignored, so a cam may say 28.50 but not 28.55.
 - The report's valve timing is in degrees after a cylinder's own spark. A centerline is the middle
   of an opening, measured from the top at 360°, and lobe separation is the mean of the two. Overlap
-  is how long both valves are open together, or 0°. These angles print exactly.
+  is how long both valves are open together, or 0°. These angles print exactly. A centerline that
+  passes the top keeps its words and gets a minus sign, as in "-20° after top".
+- The report, the chart and the picture show the cam as installed, even the diagram's four numbers.
+  The report and the diagram say "Cam advanced 4°" or "Cam retarded 18.5°", unless the advance is 0.
+- An `advance` line without a cam is a mistake, even `advance 0`. With half a cam, the mistake that's
+  reported is the missing line.
 - The chart lists each stop once, by time, and leaves out any with nothing to set. A stop names all
   the cylinders that fire then, whether or not their valves are set there.
 - A valve rises and falls in one arch, with full lift at its centerline. It's never drawn into its
