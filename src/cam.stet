@@ -14,7 +14,14 @@ pub type Tenths = Decimal(1)
 // A valve opens this far before its own stroke begins, and closes this far after that ends.
 pub data Lobe { opens: CardAngle, closes: CardAngle }
 
-pub data Cam { intake: Lobe, exhaust: Lobe }
+// How many crank degrees earlier than its card says a cam is installed. A negative one retards it.
+pub type Advance = Tenths where -60 <= it <= 60
+
+// The spark is 180° from either bottom, and no valve may be open across it.
+pub data Cam { intake: Lobe, exhaust: Lobe, advance: Advance = 0 }
+  where exhaust.opens + advance <= 180, intake.closes - advance <= 180
+
+pub data OpenAtSpark { valve: Valve }
 
 // An engine that's described without a cam has each valve open for exactly its own stroke.
 pub const textbook = Cam {
@@ -24,7 +31,13 @@ pub const textbook = Cam {
 
 pub const full_lift = 1000
 
-fn to_angle(degrees: CardAngle) -> Int { degrees.units * (degree / 10) }
+pub fn to_angle(degrees: Tenths) -> Int { degrees.units * (degree / 10) }
+
+pub fn Cam.with_advance(self, advance: Advance) -> Cam {
+  if @exhaust.opens + advance > 180 { fail OpenAtSpark { valve: :exhaust } }
+  if @intake.closes - advance > 180 { fail OpenAtSpark { valve: :intake } }
+  Cam { ..self, advance }
+}
 
 pub fn Cam.lobe(self, valve: Valve) -> Lobe {
   match valve {
@@ -34,11 +47,12 @@ pub fn Cam.lobe(self, valve: Valve) -> Lobe {
 }
 
 pub fn Cam.opens_at(self, valve: Valve) -> CycleAngle {
-  valve.stroke_start - to_angle(@lobe(valve).opens)
+  valve.stroke_start - to_angle(@lobe(valve).opens) - to_angle(@advance)
 }
 
-pub fn Cam.closes_at(self, valve: Valve) -> CycleAngle {
-  valve.stroke_start + half_turn + to_angle(@lobe(valve).closes)
+// This is a whole cycle for a valve that closes just as the next spark comes.
+pub fn Cam.closes_at(self, valve: Valve) -> Int {
+  valve.stroke_start + half_turn + to_angle(@lobe(valve).closes) - to_angle(@advance)
 }
 
 pub fn Cam.duration(self, valve: Valve) -> Int { @closes_at(valve) - @opens_at(valve) }
@@ -50,7 +64,8 @@ pub fn Cam.peaks_at(self, valve: Valve) -> CycleAngle {
   (@opens_at(valve) + @closes_at(valve)) / 2
 }
 
-// The intake's is after the top between the two valves' strokes, and the exhaust's is before it.
+// The intake's is after the top between the two valves' strokes, and the exhaust's is before it. An
+// advance can take one past that top, and then it's negative.
 pub fn Cam.centerline(self, valve: Valve) -> Int {
   match valve {
     :intake => @peaks_at(valve) - turn

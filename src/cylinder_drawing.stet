@@ -91,7 +91,11 @@ fn gas_color(phase: Int) -> Text {
 
 // The intake is on the left, and the exhaust is its mirror image.
 fn Drawing.valve(self, valve: Valve) -> Html {
-  corners: List<CycleAngle> = [@cam.opens_at(valve), @cam.peaks_at(valve), @cam.closes_at(valve)]
+  corners: List<CycleAngle> = [
+    @cam.opens_at(valve),
+    @cam.peaks_at(valve),
+    within_cycle(@cam.closes_at(valve)),
+  ]
   rhythm = Rhythm { ..@over_cycle(10), corners }
   color = stroke_color(strokes.stroke_at(valve.stroke_start))
   flow = @player.animate(
