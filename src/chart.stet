@@ -1,5 +1,5 @@
 // The valve-setting chart: where to stop the crank to set each valve's clearance.
-import ./angles { CycleAngle, degree, turn, within_cycle }
+import ./angles { CycleAngle, degree, half_turn, turn, within_cycle }
 import ./cam { Cam, Valve }
 import ./strokes { phase_at }
 
@@ -40,7 +40,7 @@ fn settings_of(cam: Cam, valve: Valve, timing: [CycleAngle]) -> List<Setting> {
 }
 
 // The timing mark lines up at 0° and 360°, so those are the easiest stops to find. If neither will
-// do, the spark always does, since no cam card can have a valve open within 45° of it.
+// do, the spark does, unless an advance has brought the valve's opening near it.
 fn stop_for(cam: Cam, valve: Valve, fires_at: CycleAngle) -> CycleAngle {
   claim stays_shut(cam, valve, fires_at, result)
 
@@ -52,8 +52,18 @@ fn stop_for(cam: Cam, valve: Valve, fires_at: CycleAngle) -> CycleAngle {
 
   at_start = margin(cam, valve, phase_at(0, fires_at))
   after_turn = margin(cam, valve, phase_at(turn, fires_at))
-  if max(at_start, after_turn) < least_margin { return fires_at }
-  if at_start >= after_turn { 0 } else { turn }
+  if max(at_start, after_turn) >= least_margin {
+    return if at_start >= after_turn { 0 } else { turn }
+  }
+
+  if margin(cam, valve, 0) >= least_margin { return fires_at }
+  within_cycle(fires_at + far_bottom(valve))
+}
+
+// From the spark to the bottom that's away from a valve's own stroke.
+table far_bottom(valve: Valve) -> Int {
+  :intake  => half_turn
+  :exhaust => -half_turn
 }
 
 // How far the crank has to turn, either way, to reach the valve's opening.
