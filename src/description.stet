@@ -1,6 +1,6 @@
 // Reads the text in which a teacher describes an engine. README.md gives the format.
 import ./angles { Degrees, TurnAngle, within_turn }
-import ./cam { Cam, CardAngle, Lobe, Tenths }
+import ./cam { Advance, Cam, CardAngle, Lobe, Tenths }
 import ./engine { Amount, Cylinder, Engine, Number, Order, Row, can_turn }
 
 // `line` is none if the mistake is in the description as a whole.
@@ -21,6 +21,7 @@ data Draft {
   order: (Text, Int)? = none,  // with its line, to be read once the cylinders are known
   intake: Lobe? = none,
   exhaust: Lobe? = none,
+  advance: (Advance, Int)? = none,  // with its line, to be checked once the cam is known
   keywords: Set<Text> = Set(),
 }
 
@@ -51,13 +52,14 @@ fn Draft.read_line(edit self, content: Str, line: Int) {
     "order" => @order = (value, line)
     "intake" => @intake = parse_lobe(keyword, value)
     "exhaust" => @exhaust = parse_lobe(keyword, value)
+    "advance" => @advance = (parse_advance(value), line)
     "cylinder" => {
       @cylinders.push(parse_cylinder(value, @cylinders.size + 1))
       @cylinder_lines.push(line)
     }
     else => fail unknown(
       keyword,
-      "name, stroke, piston, rpm, spacing, order, intake, exhaust or cylinder",
+      "name, stroke, piston, rpm, spacing, order, intake, exhaust, advance or cylinder",
     )
   }
 }
@@ -92,11 +94,21 @@ fn Draft.finish(self) -> Engine {
 }
 
 fn Draft.cam(self) -> Cam? {
-  if @intake is none and @exhaust is none { return none }
+  if @intake is none and @exhaust is none {
+    (_, line) = @advance else return none
+    fail Mistake { line, message: "advance needs a cam, with an intake line and an exhaust line" }
+  }
 
   intake = @intake else fail Mistake { line: none, message: "the cam's intake line is missing" }
   exhaust = @exhaust else fail Mistake { line: none, message: "the cam's exhaust line is missing" }
-  Cam { intake, exhaust }
+  card = Cam { intake, exhaust }
+  (advance, line) = @advance else return card
+  card.with_advance(advance) catch open {
+    fail Mistake {
+      line,
+      message: "this advance would leave the {open.valve} valve open at the spark",
+    }
+  }
 }
 
 fn parse_order(text: Str, cylinder_count: Size) -> Order? {
@@ -160,6 +172,11 @@ fn required(fields: Map<Text, Text>, owner: Str, key: Str) -> Text {
 fn parse_card_angle(name: Str, text: Str) -> CardAngle {
   if Tenths.read(text) is some(degrees) and CardAngle.of(degrees) is some(angle) { return angle }
   fail invalid(name, "degrees from -45 to 135, with at most one decimal")
+}
+
+fn parse_advance(text: Str) -> Advance {
+  if Tenths.read(text) is some(degrees) and Advance.of(degrees) is some(advance) { return advance }
+  fail invalid("advance", "degrees from -60 to 60, with at most one decimal")
 }
 
 fn parse_direction(name: Str, text: Str) -> TurnAngle {

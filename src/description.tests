@@ -1,4 +1,5 @@
 import ./angles { degree }
+import ./models { card }
 
 const twin = """
   name  A twin   # with a comment
@@ -99,8 +100,44 @@ test "half a cam is refused, and the missing line is named" {
     == "0: the cam's {missing} line is missing"
 }
 
+test "reads an advance, before or after its cam" {
+  (text, advance) =
+    each(("4", Advance(4)), ("-18.50", Advance(-18.5)), ("60", Advance(60)), ("-60", Advance(-60)))
+  description = each("advance {text}\n{twin}\n{cam_lines}", "{twin}\n{cam_lines}\nadvance {text}")
+  expect parse(description)
+    == Engine { ..parse(twin), cam: Cam { ..card(28, 72, 78, 30), advance } }
+}
+
+test "an advance of 0 is the same as none" {
+  expect parse("{twin}\n{cam_lines}\nadvance {each("0", "-0", "0.0")}")
+    == parse("{twin}\n{cam_lines}")
+}
+
+test "an advance is from -60 to 60, with one decimal at most" {
+  number = each("-60.1", "60.1", "4.25", "", "early", "4°", "4 5", "by=4", "1e99")
+  expect mistake_in("{cam_lines}\nadvance {number}")
+    == "3: advance has to be degrees from -60 to 60, with at most one decimal"
+}
+
+test "an advance comes once, and needs a whole cam" {
+  expect mistake_in("advance 4\n{cam_lines}\nadvance 4") == "4: advance is given twice"
+  expect mistake_in("\nadvance {each(4, 0)}\n{twin}")
+    == "2: advance needs a cam, with an intake line and an exhaust line"
+  expect mistake_in("advance 4\n{twin}\nintake opens=10 closes=50")
+    == "0: the cam's exhaust line is missing"
+}
+
+test "an advance that leaves a valve open at the spark is refused, at its line" {
+  engine = "{twin}\nintake opens=0 closes=130\nexhaust opens=125 closes=0"
+  expect mistake_in("advance {each(55, -50)}\n{engine}") == "no mistake"
+  expect mistake_in("advance 55.1\n{engine}")
+    == "1: this advance would leave the exhaust valve open at the spark"
+  expect mistake_in("advance -50.1\n{engine}")
+    == "1: this advance would leave the intake valve open at the spark"
+}
+
 test "a damaged description is read or refused, and never panics" (position: u16, new_byte: u8?) {
-  var bytes = concat([twin, "\n", cam_lines])
+  var bytes = concat([twin, "\n", cam_lines, "\nadvance -18.5"])
   index = Int(position) % bytes.size
   if new_byte is some(byte) { bytes[index] = byte } else { bytes.truncate(index) }
   _ = mistake_in(bytes.utf8_lossy())

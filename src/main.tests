@@ -163,6 +163,27 @@ test "refuses a cam that's out of range, or has only one line" with scenarios {
   })
 }
 
+test "refuses an advance that's out of range, is repeated or has no cam" with scenarios {
+  with_tool(() => {
+    single = "stroke 80\ncylinder angle=0 crank=0 rod=140\n"
+    cam = "intake opens=10 closes=50\nexhaust opens=50 closes=10\n"
+    for (description, message) in [
+      (
+        "{single}{cam}advance -60.1\n",
+        "line 5: advance has to be degrees from -60 to 60, with at most one decimal",
+      ),
+      ("advance 4\n{single}{cam}advance 4\n", "line 6: advance is given twice"),
+      (
+        "{single}advance 4\n",
+        "line 3: advance needs a cam, with an intake line and an exhaust line",
+      ),
+    ] {
+      expect run_command("-", input: description)
+        == CommandResult { exit_code: 1, stderr: "cutaway: {message}\n" }
+    }
+  })
+}
+
 test "a cam adds its sections after the shake, and changes nothing before them" with scenarios {
   with_tool(() => {
     cam_report = """
