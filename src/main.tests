@@ -200,6 +200,8 @@ test "a cam adds its sections after the shake, and changes nothing before them" 
     description = "{v_twin}\nintake opens=-20 closes=70\nexhaust opens=60 closes=30"
     expect run_command("-", input: description)
       == CommandResult { stdout: "{v_twin_report}\n{cam_report}" }
+    expect run_command("-", input: "{description}\nadvance 0")
+      == CommandResult { stdout: "{v_twin_report}\n{cam_report}" }
   })
 }
 
@@ -217,6 +219,23 @@ const v8 = """
   cylinder angle=-45 crank=270 rod=145 row=3
   cylinder angle=45 crank=180 rod=145 row=4
   cylinder angle=-45 crank=180 rod=145 row=4
+  """
+
+const inline_three = """
+  name Inline three
+  stroke 82
+  piston 400
+  spacing 80
+  cylinder angle=0 crank=0 rod=137
+  cylinder angle=0 crank=240 rod=137
+  cylinder angle=0 crank=120 rod=137
+  """
+
+const thumper = """
+  name Thumper
+  stroke 80
+  piston 400
+  cylinder angle=0 crank=0 rod=140
   """
 
 fn chart_for(description: Str) -> Text {
@@ -253,13 +272,7 @@ test "a valve that's near open at both main stops is set at its own spark" with 
 test "a stop names no cylinder if none fires then" with scenarios {
   with_tool(() => {
     description = """
-      name Inline three
-      stroke 82
-      piston 400
-      spacing 80
-      cylinder angle=0 crank=0 rod=137
-      cylinder angle=0 crank=240 rod=137
-      cylinder angle=0 crank=120 rod=137
+      {inline_three}
       exhaust closes=-19 opens=28.5
       intake closes=25 opens=-16
       """
@@ -275,10 +288,7 @@ test "a stop names no cylinder if none fires then" with scenarios {
 test "a stop with nothing to set is left out" with scenarios {
   with_tool(() => {
     description = """
-      name Thumper
-      stroke 80
-      piston 400
-      cylinder angle=0 crank=0 rod=140
+      {thumper}
       intake opens=-45 closes=135
       exhaust opens=135 closes=-45
       """
@@ -305,6 +315,82 @@ test "a stop names all the cylinders that fire then" with scenarios {
       Set the valves in 2 stops
         At 0°, as 1+2 fire: intake 1 2, exhaust 1 2
         At 360°, as 3 fires: intake 3, exhaust 3
+
+      """
+  })
+}
+
+// Returns what a cam's lines add to the report, which has to be unchanged until then.
+fn cam_report_for(engine: Str, cam_lines: Str) -> Text {
+  plain = run_command("-", input: engine).stdout
+  with_cam = run_command("-", input: "{cam_lines}\n{engine}")
+  expect with_cam.exit_code == 0 and with_cam.stderr == ""
+  with_cam.stdout.strip_prefix("{plain}\n") else panic("the cam changed the rest of the report")
+}
+
+test "the valve timing and the chart are those of the cam as installed" with scenarios {
+  with_tool(() => {
+    cam = "intake opens=28 closes=72\nexhaust opens=78 closes=30"
+    expect cam_report_for(v8, "{cam}\nadvance 4") == """
+      Valve timing, in degrees after a cylinder's own spark
+        Cam advanced 4°
+        Intake opens at 328° and closes at 608°: duration 280°, centerline 108° after top
+        Exhaust opens at 98° and closes at 386°: duration 288°, centerline 118° before top
+        Overlap 58°, lobe separation 113°
+
+      Set the valves in 2 stops
+        At 0°, as 1 fires: intake 1 2 5 7, exhaust 1 3 4 8
+        At 360°, as 6 fires: intake 3 4 6 8, exhaust 2 5 6 7
+
+      """
+
+    expect cam_report_for(v8, "{cam}\nadvance -18.5") == """
+      Valve timing, in degrees after a cylinder's own spark
+        Cam retarded 18.5°
+        Intake opens at 350.5° and closes at 630.5°: duration 280°, centerline 130.5° after top
+        Exhaust opens at 120.5° and closes at 408.5°: duration 288°, centerline 95.5° before top
+        Overlap 58°, lobe separation 113°
+
+      Set the valves in 4 stops
+        At 0°, as 1 fires: intake 1 2 5 7, exhaust 1 4 8
+        At 270°, as 3 fires: intake none, exhaust 3
+        At 360°, as 6 fires: intake 3 4 6 8, exhaust 5 6 7
+        At 630°, as 2 fires: intake none, exhaust 2
+
+      """
+  })
+}
+
+test "a retarded cam with no overlap still has none" with scenarios {
+  with_tool(() => {
+    cam = "advance -36\nintake opens=-16 closes=25\nexhaust opens=28.5 closes=-19"
+    expect cam_report_for(inline_three, cam) == """
+      Valve timing, in degrees after a cylinder's own spark
+        Cam retarded 36°
+        Intake opens at 412° and closes at 601°: duration 189°, centerline 146.5° after top
+        Exhaust opens at 187.5° and closes at 377°: duration 189.5°, centerline 77.75° before top
+        Overlap 0°, lobe separation 112.125°
+
+      Set the valves in 2 stops
+        At 0°, as 1 fires: intake 1 2, exhaust 1 3
+        At 360°: intake 3, exhaust 2
+
+      """
+  })
+}
+
+test "the greatest advance can take a centerline past the top" with scenarios {
+  with_tool(() => {
+    cam = "intake opens=100 closes=0\nexhaust opens=40 closes=10\nadvance 60"
+    expect cam_report_for(thumper, cam) == """
+      Valve timing, in degrees after a cylinder's own spark
+        Cam advanced 60°
+        Intake opens at 200° and closes at 480°: duration 280°, centerline -20° after top
+        Exhaust opens at 80° and closes at 310°: duration 230°, centerline 165° before top
+        Overlap 110°, lobe separation 72.5°
+
+      Set the valves in 1 stop
+        At 0°, as 1 fires: intake 1, exhaust 1
 
       """
   })

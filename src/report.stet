@@ -1,7 +1,7 @@
 // The text that the command prints.
 import printf
 import ./angles { CycleAngle, TurnAngle }
-import ./cam { Cam, Valve }
+import ./cam { Cam, Valve, to_angle }
 import ./chart { Setting }
 import ./choice { Refusal }
 import ./engine { Engine }
@@ -55,13 +55,21 @@ pub fn shake_section(engine: Engine) -> Text {
 }
 
 pub fn cam_section(cam: Cam) -> Text {
+  advance_line = if advance_text(cam) is some(text) { "\n  {text}" } else { "" }
   """
-    Valve timing, in degrees after a cylinder's own spark
+    Valve timing, in degrees after a cylinder's own spark{advance_line}
       Intake {opening_text(cam, :intake)} after top
       Exhaust {opening_text(cam, :exhaust)} before top
       Overlap {angles.show(cam.overlap())}, lobe separation {angles.show(cam.lobe_separation())}
 
     """
+}
+
+pub fn advance_text(cam: Cam) -> Text? {
+  if cam.advance == 0 { return none }
+
+  verb = if cam.advance > 0 { "advanced" } else { "retarded" }
+  "Cam {verb} {angles.show(to_angle(cam.advance).abs())}"
 }
 
 fn opening_text(cam: Cam, valve: Valve) -> Text {

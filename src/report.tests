@@ -57,6 +57,17 @@ test "valves that are never open together have an overlap of 0°" {
     """
 }
 
+test "a centerline that passes the top has a minus sign, even within a degree of it" {
+  expect cam_section(card(-45, -45, -45, 135).with_advance(-0.1)) == """
+    Valve timing, in degrees after a cylinder's own spark
+      Cam retarded 0.1°
+      Intake opens at 405.1° and closes at 495.1°: duration 90°, centerline 90.1° after top
+      Exhaust opens at 225.1° and closes at 495.1°: duration 270°, centerline -0.1° before top
+      Overlap 90°, lobe separation 45°
+
+    """
+}
+
 test "any chart can be printed, and names every valve once" (cam: Cam, timing: List<CycleAngle>) {
   var intakes = List<Int>(), exhausts = List<Int>()
   for stop in chart_section(cam, timing).lines()[1..] {

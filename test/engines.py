@@ -57,6 +57,16 @@ CAMS = [with_cam(odd_engine(size), *card) for size, card in (
 # Full lift at the top, with a long rod's piston lingering there, and cylinders that fire together.
 CAMS.append(with_cam(extreme_engine("stroke 80", *[(0, 0, 4000, 1)] * 3), 135, -45, -45, 135))
 
+ADVANCED = [with_cam(odd_engine(size), *card) + f"advance {advance}\n" for size, card, advance in (
+    (3, (28, 72, 78, 30), 4), (2, (28, 72, 78, 30), -18.5), (1, (28, 72, 78, 30), 0),
+    # A valve that opens or closes just at the spark, and ones that are barely within 45° of it.
+    (6, (135, 135, 135, 135), 45), (6, (135, 135, 135, 135), -45),
+    (5, (135, 135, 135, 135), 0.1), (5, (135, 135, 135, 135), -0.1),
+    # Centerlines and overlaps that pass the top, and numbers that go beyond a card's range.
+    (1, (135, -45, 120, -45), 60), (1, (-45, 120, -45, 135), -60), (2, (-45, -45, -45, -45), 59.9),
+    # Ends that are moved onto a top or a bottom, and the widest labels.
+    (1, (-10, 10, -10, 10), 10), (1, (134.9, 45.1, 12.3, 134.8), -58.8))]
+
 EXAMPLES = [path.read_text(encoding="utf-8")
             for path in sorted((Path(__file__).resolve().parent.parent / "examples").glob("*.engine"))]
 assert EXAMPLES

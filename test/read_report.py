@@ -4,7 +4,7 @@ import os
 import re
 import subprocess
 
-from engines import DESCRIPTIONS
+from engines import ADVANCED, DESCRIPTIONS
 from textbook import Engine, degrees_text, unevenness
 
 
@@ -50,10 +50,12 @@ def check_shake(report, engine):
 
 def cam_lines(engine):
     yield "Valve timing, in degrees after a cylinder's own spark"
+    yield from (f"  {label}" for label in engine.advance_labels())
     centerlines = []
     for valve, side in ("intake", "after"), ("exhaust", "before"):
         opens, closes = engine.openings[valve]
-        centerlines.append(abs((opens + closes) / 2 - 360))
+        middle = (opens + closes) / 2
+        centerlines.append(middle - 360 if side == "after" else 360 - middle)
         yield "  {} opens at {} and closes at {}: duration {}, centerline {} {} top".format(
             valve.title(), *map(degrees_text, (opens, closes, closes - opens, centerlines[-1])), side)
     yield f"  Overlap {degrees_text(engine.overlap())}, lobe separation {degrees_text(sum(centerlines) / 2)}"
@@ -68,7 +70,8 @@ def chart_lines(engine, sparks):
                              for lap in (-1440, -720, 0, 720)), 3)
 
         best = max(0, 360, key=margin)
-        return best if margin(best) >= 45 else spark
+        bottom = round(spark + (180 if valve == "intake" else 540), 3) % 720
+        return next(round(stop, 3) for stop in (best, spark, bottom) if margin(stop) >= 45)
 
     plan = {valve: {cylinder: stop_for(valve, sparks[cylinder]) for cylinder in sparks}
             for valve in engine.openings}
@@ -89,7 +92,7 @@ def check_cam(report, engine):
     assert report.partition("all, with counterweights")[2].splitlines()[1:] == expected
 
 
-for text in DESCRIPTIONS:
+for text in DESCRIPTIONS + ADVANCED:
     print(text, flush=True)
     printed = subprocess.run([os.environ["PROGRAM"], "-"], input=text, encoding="utf-8",
                              stdout=subprocess.PIPE, check=True).stdout

@@ -38,10 +38,12 @@ class Engine:
         # When each valve opens and closes, in degrees after its cylinder's spark.
         self.card = {valve: {key: float(value) for key, value in re.findall(r"(\w+)=(\S+)", fields)}
                      for valve, fields in re.findall(r"^(intake|exhaust) (.*)", description, re.MULTILINE)}
+        self.advance = setting("advance", 0)
         self.openings = {"intake": (360, 540), "exhaust": (180, 360)}
         for valve, numbers in self.card.items():
             start, end = self.openings[valve]
-            self.openings[valve] = start - numbers["opens"], end + numbers["closes"]
+            self.openings[valve] = (start - numbers["opens"] - self.advance,
+                                    end + numbers["closes"] - self.advance)
 
         # How far the crank has turned from its described position when cylinder 1 fires.
         self.start = self.cylinders[0]["angle"] - self.cylinders[0]["crank"]
@@ -56,6 +58,10 @@ class Engine:
     def is_open(self, valve, phase):
         opens, closes = self.openings[valve]
         return round(opens, 3) < round(phase % 720, 3) < round(closes, 3)
+
+    def advance_labels(self):
+        verb = "advanced" if self.advance > 0 else "retarded"
+        return [f"Cam {verb} {degrees_text(abs(self.advance))}"] if self.advance else []
 
     def overlap(self):
         """By counting the tenths of a degree in which both valves are open."""
