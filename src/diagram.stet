@@ -6,6 +6,7 @@ import ./angles { cycle, degree, half_turn, radians, turn, within_turn }
 import ./animation { Player, Rhythm, number, place }
 import ./cam { Cam, Valve }
 import ./cylinder_drawing { stroke_color, valve_color }
+import ./report
 import ./strokes { Stroke }
 
 pub const width = 540.0
@@ -48,12 +49,18 @@ pub fn draw(cam: Cam, player: Player) -> Html {
   face.add(pointer(player))
   """
     <rect class='card' width='{width}' height='{height}' rx='12'/>
-    <text class='title' x='18' y='29'>Valve timing</text>
+    <text class='title' x='18' y='29'>Valve timing</text>{advance_label(cam)}
     <rect x='{width - 32}' y='17' width='14' height='14' rx='3' fill='{overlap_color}'/>
     <text class='end' x='{width - 39}' y='29' font-size='15'>overlap {angles.show(cam.overlap())}</text>
     {place(width / 2, center_y, face)}
     <text class='dim middle' x='{width / 2}' y='{height - 10}' font-size='13'>the pointer follows cylinder 1</text>
     """
+}
+
+// It goes between the title and the overlap, since the ends' labels can fill either side below.
+fn advance_label(cam: Cam) -> Html {
+  text = report.advance_text(cam) else return ""
+  "<text class='middle' x='{width / 2}' y='29' font-size='15'>{text}</text>"
 }
 
 fn spiral_radius(phase: Int) -> F64 {

@@ -71,4 +71,4 @@ EXAMPLES = [path.read_text(encoding="utf-8")
             for path in sorted((Path(__file__).resolve().parent.parent / "examples").glob("*.engine"))]
 assert EXAMPLES
 
-DESCRIPTIONS = EXAMPLES + [odd_engine(n) for n in (2, 5, 8)] + EXTREMES + CAMS
+DESCRIPTIONS = EXAMPLES + [odd_engine(n) for n in (2, 5, 8)] + EXTREMES + CAMS + ADVANCED

@@ -4,7 +4,7 @@ import os
 import re
 import subprocess
 
-from engines import ADVANCED, DESCRIPTIONS
+from engines import DESCRIPTIONS
 from textbook import Engine, degrees_text, unevenness
 
 
@@ -92,7 +92,7 @@ def check_cam(report, engine):
     assert report.partition("all, with counterweights")[2].splitlines()[1:] == expected
 
 
-for text in DESCRIPTIONS + ADVANCED:
+for text in DESCRIPTIONS:
     print(text, flush=True)
     printed = subprocess.run([os.environ["PROGRAM"], "-"], input=text, encoding="utf-8",
                              stdout=subprocess.PIPE, check=True).stdout

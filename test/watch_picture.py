@@ -81,12 +81,18 @@ def spark_brightness(parts):
     return parts.one("#spark", "path").opacity
 
 
-def check_sparks(picture, frames, number, cylinder, fires_at):
+def check_sparks(picture, frames, times, number, cylinder, fires_at, exhaust_opens):
     views = [parts_of(screen, number) for screen in frames]
     is_lit = [spark_brightness(parts) > 0 for parts in views]
     assert sum(is_lit[at] and not is_lit[at - 1] for at in range(len(frames))) == 1
-    for parts, lit in zip(views, is_lit):
-        assert not lit or max(valve_drop(parts, name) for name in ("intake", "exhaust")) < 1e-9
+    for time, parts, lit in zip(times, views, is_lit):
+        # The spark lingers on screen, and an advanced exhaust valve may open meanwhile.
+        shut = ["intake"] if exhaust_opens < (time - fires_at) % 720 < 30 else ["intake", "exhaust"]
+        assert not lit or max(valve_drop(parts, name) for name in shut) < 1e-9
+
+    # The loop's start is rounded to a microsecond, in which a valve moves by less than this.
+    firing = parts_of(look(picture, fires_at), number)
+    assert max(valve_drop(firing, name) for name in ("intake", "exhaust")) < 1e-4, "a valve is open"
 
     assert spark_brightness(parts_of(look(picture, fires_at - 0.01), number)) == 0
     screen = look(picture, fires_at + 0.01)
@@ -301,7 +307,8 @@ def check_card_labels(face, engine, arcs):
                                         ("intake", "closes", ("after", "before"), "bottom"),
                                         ("exhaust", "opens", ("before", "after"), "bottom"),
                                         ("exhaust", "closes", ("after", "before"), "top")):
-        number, at = engine.card[name][verb], face.saying(f"{name} {verb}").origin
+        number = engine.card[name][verb] + (engine.advance if verb == "opens" else -engine.advance)
+        at = face.saying(f"{name} {verb}").origin
         assert [text.text for text in face.named("label") if text.origin == at] == \
             [f"{name} {verb}", degrees_text(abs(number)), f"{sides[number < 0]} {landmark}"]
         [leader] = [line for line in face.named("leader") if abs(line.corners[-1] - at) < 7]
@@ -314,6 +321,20 @@ def check_card_labels(face, engine, arcs):
         places.append(at)
 
     assert all(abs(one - other) > 54 for one, other in permutations(places, 2)), "two labels overlap"
+
+
+def check_advance_label(face, engine):
+    """It's in the title's line, which the four numbers stay below, and is clear of its neighbors."""
+    labels = [text for text in face.named("text") if text.text.startswith("Cam ")]
+    assert [label.text for label in labels] == engine.advance_labels()
+    title, overlap = face.saying("Valve timing"), face.saying(f"overlap {degrees_text(engine.overlap())}")
+    for label in labels:
+        # A wide font's letter is about 10 across, or 11 in the title.
+        reach = 5 * len(label.text)
+        assert "middle" in label.names and label.anchor.imag == title.anchor.imag
+        assert title.anchor.real + 11 * len(title.text) < label.anchor.real - reach
+        assert label.anchor.real + reach < overlap.anchor.real - 10 * len(overlap.text)
+        assert label.anchor.imag + 5 < face.saying("top").anchor.imag - 15
 
 
 def check_diagram(frames, times, engine, legend):
@@ -336,6 +357,7 @@ def check_diagram(frames, times, engine, legend):
         assert spans(arc_in(key[name]), center, *opening), f"the {name} arc is wrong"
 
     check_card_labels(face, engine, {name: arc_in(key[name]) for name in key})
+    check_advance_label(face, engine)
 
     label = face.saying(f"overlap {degrees_text(engine.overlap())}")
     color = face.rectangle_at(label.anchor + 14 - 5j).fill
@@ -380,7 +402,7 @@ def check(description):
     times = [0.3 + 7.2 * at for at in range(100)]
     frames = [look(picture, time) for time in times]
     for number, cylinder in enumerate(cylinders, 1):
-        check_sparks(picture, frames, number, cylinder, sparks[number])
+        check_sparks(picture, frames, times, number, cylinder, sparks[number], engine.openings["exhaust"][0])
 
     for time in engine.spikes():
         for near in time - 0.83, time, time + 0.21:
