@@ -34,6 +34,13 @@ pub const full_lift = 1000
 pub fn to_angle(degrees: Tenths) -> Int { degrees.units * (degree / 10) }
 
 pub fn Cam.with_advance(self, advance: Advance) -> Cam {
+  // It's refused just if the exhaust would open before the spark, or the intake close after it.
+  spec earlier = 100 * (advance.units - @advance.units)
+  claim fails == (@opens_at(:exhaust) - earlier < 0 or @closes_at(:intake) - earlier > 720_000)
+  claim if succeeds {
+    result.advance == advance and result.intake == @intake and result.exhaust == @exhaust
+  }
+
   if @exhaust.opens + advance > 180 { fail OpenAtSpark { valve: :exhaust } }
   if @intake.closes - advance > 180 { fail OpenAtSpark { valve: :intake } }
   Cam { ..self, advance }
@@ -110,16 +117,37 @@ fn arch(done: CycleAngle, left: CycleAngle) -> Int {
   (4 * full_lift * done * left).ceil_div(square)
 }
 
-// The valves follow the card, whatever the table and the helpers above say. Its unit is a tenth of
-// a degree.
+// The valves follow the card, early by the advance, whatever the table and the helpers above say.
+// The unit of both is a tenth of a degree.
 pub proof fn valves_follow_card(cam: Cam, phase: CycleAngle) {
+  spec on_card = phase + 100 * cam.advance.units
   claim (cam.lift(:intake, phase) > 0)
-    == (360_000 - 100 * cam.intake.opens.units < phase < 540_000 + 100 * cam.intake.closes.units)
+    == (360_000 - 100 * cam.intake.opens.units < on_card < 540_000 + 100 * cam.intake.closes.units)
   claim (cam.lift(:exhaust, phase) > 0)
-    == (180_000 - 100 * cam.exhaust.opens.units < phase < 360_000 + 100 * cam.exhaust.closes.units)
+    == (180_000 - 100 * cam.exhaust.opens.units
+      < on_card
+      < 360_000 + 100 * cam.exhaust.closes.units)
 }
 
-// No cam lets the flame into a port as the charge is lit.
+// However the same cam is installed, all its openings and closings move together.
+pub proof fn advance_only_shifts(cam: Cam, moved: Cam, valve: Valve) {
+  require moved.intake == cam.intake, moved.exhaust == cam.exhaust
+
+  spec earlier = 100 * (moved.advance.units - cam.advance.units)
+  claim moved.opens_at(valve) == cam.opens_at(valve) - earlier
+  claim moved.closes_at(valve) == cam.closes_at(valve) - earlier
+  claim moved.duration(valve) == cam.duration(valve)
+  claim moved.overlap() == cam.overlap()
+  claim moved.lobe_separation() == cam.lobe_separation()
+}
+
+// No cam lets the flame into a port as the charge is lit. Both valves are shut for 90°, which is
+// centered on the spark unless an advance moves it.
 pub proof fn valves_are_shut_near_spark(cam: Cam, valve: Valve, phase: CycleAngle) {
-  claim if phase <= 45 * degree or phase >= cycle - 45 * degree { cam.lift(valve, phase) == 0 }
+  spec on_card = phase + 100 * cam.advance.units
+  claim cam.lift(valve, 0) == 0
+  claim if on_card <= 45 * degree or on_card >= cycle - 45 * degree { cam.lift(valve, phase) == 0 }
+
+  // A lift that's cut off at the spark wouldn't count as shut.
+  claim 0 <= cam.opens_at(valve) < cam.closes_at(valve) <= cycle
 }

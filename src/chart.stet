@@ -44,8 +44,13 @@ fn settings_of(cam: Cam, valve: Valve, timing: [CycleAngle]) -> List<Setting> {
 fn stop_for(cam: Cam, valve: Valve, fires_at: CycleAngle) -> CycleAngle {
   claim stays_shut(cam, valve, fires_at, result)
 
-  // There's no extra stop if a main one would do.
-  claim result == 0 or result == turn or result == fires_at
+  // There's no extra stop if a main one would do, and no bottom if the spark would.
+  claim result == 0
+    or result == turn
+    or result == fires_at
+    or (cam.advance != 0
+      and not stays_shut(cam, valve, fires_at, fires_at)
+      and (result - fires_at).floor_mod(turn) == half_turn)
   claim if stays_shut(cam, valve, fires_at, 0) or stays_shut(cam, valve, fires_at, turn) {
     result == 0 or result == turn
   }
