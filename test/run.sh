@@ -21,3 +21,9 @@ printf 'intake opens=134.9 closes=134.9\nexhaust opens=134.9 closes=134.9\n' >> 
 "$PROGRAM" long.engine -o long.svg > report
 test "$(sed -n 's/^  At .*: //p' report | grep -oE '[0-9]+' | wc -l)" -eq 4000
 test "$(grep -o "class='intake'" long.svg | wc -l)" -eq 2000
+
+# Advanced as far as it can be, that cam has exhaust valves to set at their bottoms too.
+echo 'advance 45.1' >> long.engine
+"$PROGRAM" long.engine -o long.svg > report
+test "$(sed -n 's/^  At .*: //p' report | grep -oE '[0-9]+' | wc -l)" -eq 4000
+grep -q '>Cam advanced 45.1°<' long.svg
