@@ -51,21 +51,36 @@ these lines, in crank degrees as on a cam card:
 
 Each number is from -45 to 135, with one decimal at most. A negative one means the other side.
 
+To install the same cam earlier or later, add one more line, anywhere:
+
+    advance 4                    # every valve opens and closes 4° of crank earlier
+
+It's from -60 to 60, with one decimal at most, and a negative number retards the cam. The report, the
+chart and the picture then show the cam as installed. An advance is refused if it would leave a valve
+open at the spark, which only happens if the exhaust's `opens` or the intake's `closes` is over 120.
+
 The chart's main stops are 0° and 360°, where the timing mark lines up. Each valve is set at
 whichever is further from any time when it's open, and a tie goes to 0°. If even that is under 45°
-away, the valve is set at its own cylinder's spark.
+away, the valve is set at its own cylinder's spark. If an advance has brought that too near as well,
+it's set with its piston at the bottom: after the burn for an intake, and before the squeeze for an
+exhaust.
 
 ## What's proved, and what's tested
 Proved for any number of cylinders, whenever the program gives an answer:
 - Every cylinder fires exactly once in two turns, with its crank pin pointing straight up the
   cylinder, just as its squeeze ends. Cylinder 1 fires at 0°, and the crank turns as one piece.
-- A valve is open just between its cam's opening and closing, with full lift halfway. Whatever the
-  cam, both valves are shut for 45° to each side of the spark.
+- A valve is open just between its cam's opening and closing as installed, with full lift halfway.
+  Whatever the cam, both valves are shut at the spark. They're also shut for 45° to each side of it,
+  a window that an advance moves along with the valves.
+- An advance makes every opening and closing earlier by just that much, and leaves the durations, the
+  overlap and the lobe separation as they were. A cam refuses an advance that's in range just if its
+  exhaust would open before the spark, or its intake close after it.
 - With a cam of all zeros, which stands in when none is given, both valves are shut from the start
   of the squeeze to the end of the burn. The exhaust valve is open for just the half turn after
   that, and the intake valve for just the next.
 - The chart sets every valve exactly once, with the crank at least 45° from where that valve is
-  open. A valve's stop is 0° or 360° if either is that far, and otherwise its own spark.
+  open. A valve's stop is 0° or 360° if either is that far, or else its own spark if that is. Only
+  an advance can leave none of those, and then the stop has its piston at a bottom.
 - No other choice of turns is more even than the chosen one, going by the sum of the squared gaps
   between sparks. That holds with an `order` line too.
 - That timing is the one that's handed to the picture, the report's firing order and the chart.
@@ -82,6 +97,7 @@ range, which a test tries at the extremes.
 
 These are only tested:
 - Reading the description, and refusing its mistakes.
+- That the strokes, sparks, firing order and shake are the same with any cam and advance.
 - That an `order` line gets the order it names or the right refusal, for up to six cylinders, and
   the list of other orders, for up to nine. Both are compared with trying every timing.
 - The shake, against textbook results and the pistons' measured motion, and that it never goes past
@@ -90,14 +106,17 @@ These are only tested:
   test/route_files.py tries links, pipes and redirections.
 - The angle at which a rod is drawn, which has to bring its end onto the crank pin.
 - The report's firing table, shake, valve timing and chart, which test/read_report.py compares with
-  a separate model. That includes which of 0° and 360° a valve gets when both would do.
+  a separate model. That includes which of 0° and 360° a valve gets when both would do, and which
+  bottom.
 - The picture. test/watch_picture.py plays the saved SVG, between key frames too, and reads stills.
   - Each rod, with its shank, keeps its length and joins its piston to its crank pin.
-  - Each spark comes once, at the top, with the valves shut.
+  - Each spark comes once, at the top, with the valves shut. While it lingers on screen, only an
+    exhaust that's advanced that far may open.
   - The gas's color and each lane of the strip show the stroke that the cylinder is in.
   - The valves, their ports' flow and their bars in the strip follow the cam, and no valve is drawn
     into its piston.
-  - The diagram's arcs, overlap, labels and pointer match the cam, and its labels keep apart.
+  - The diagram's arcs, overlap, labels and pointer match the cam and its advance, and its labels
+    keep apart.
   - The cylinders, rows, lanes and gaps have the right labels.
   - On both dials, the arrow, its trace, the ring and the peak match that model.
   - No cylinder or panel is cut off, or drawn over another.
