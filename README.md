@@ -69,31 +69,33 @@ exhaust.
 Proved for any number of cylinders, whenever the program gives an answer:
 - Every cylinder fires exactly once in two turns, with its crank pin pointing straight up the
   cylinder, just as its squeeze ends. Cylinder 1 fires at 0°, and the crank turns as one piece.
-- A valve is open just between its cam's opening and closing as installed, with full lift halfway.
-  Whatever the cam, both valves are shut at the spark. They're also shut for 45° to each side of it,
-  a window that an advance moves along with the valves.
-- An advance makes every opening and closing earlier by just that much, and leaves the durations, the
-  overlap and the lobe separation as they were. A cam refuses an advance that's in range just if its
-  exhaust would open before the spark, or its intake close after it.
-- With a cam of all zeros, which stands in when none is given, both valves are shut from the start
-  of the squeeze to the end of the burn. The exhaust valve is open for just the half turn after
-  that, and the intake valve for just the next.
-- The chart sets every valve exactly once, with the crank at least 45° from where that valve is
-  open. A valve's stop is 0° or 360° if either is that far, or else its own spark if that is. Only
-  an advance can leave none of those, and then the stop has its piston at a bottom.
 - No other choice of turns is more even than the chosen one, going by the sum of the squared gaps
   between sparks. That holds with an `order` line too.
-- That timing is the one that's handed to the picture, the report's firing order and the chart.
-  Nothing is drawn or saved once a description or its order has been refused.
-- Rods never change length: at any crank angle, the piston's worked-out place is one rod's length
-  from its crank pin, to better than one part in ten billion. The rod's length for the picture is
-  in scale with the stroke, and its only animations are a slide and a swing.
+- The picture, the report's firing order and the chart all get the chosen sparks. Nothing is drawn
+  or saved once a description or its order has been refused.
+- A valve is open just between its cam's opening and closing as installed, with full lift halfway.
+- Whatever the cam, both valves are shut at the spark. Without an advance, they're also shut for 45°
+  before and after it. With one, a valve can close just before the spark, or open just after it.
+- With a cam of all zeros, which stands in when none is given, each valve is open for exactly its
+  own stroke. So both are shut from the start of the squeeze to the end of the burn.
+- An advance makes every opening and closing earlier by just that much. The durations, the overlap
+  and the lobe separation stay as they were.
+- A cam takes any advance from -60 to 60, except that it refuses one that would open the exhaust
+  before the spark, or close the intake after it.
+- The chart sets every valve exactly once, with the crank at least 45° from where that valve is open.
+- The rule for picking a valve's stop takes 0° or 360° if either is that far, or else its own spark if
+  that is. Only an advance can rule out all three, and then the stop has the piston at a bottom. That
+  the chart follows this rule is only tested.
+- Rods never change length: at any crank angle, the piston is worked out to be one rod's length from
+  its crank pin, to better than one part in ten billion. The rod's length for the picture is in
+  scale with the stroke, and the rod only slides and swings.
 
-The proofs stop at the numbers that the program works out. They don't cover the SVG or the text
-that's made from them, or that each cylinder's drawing is given its own spark, crank angle and cam.
-The proof about rods also rests on two things that are checked on every call: that a sine and a
-cosine make a point on a circle, which a test tries for every angle, and that the lengths are in
-range, which a test tries at the extremes.
+The proofs stop at the numbers that the program works out, and don't cover the SVG or the text that's
+made from them. Nor do they show that the report, the chart and each cylinder's drawing are given the
+right engine, cam and advance, or each drawing its own spark and crank angle. All that is only tested.
+
+The proof about rods takes the crank pin's place as given. Every call checks that the pin is on its
+circle and that the lengths are in range. Tests try those checks at every angle and extreme lengths.
 
 These are only tested:
 - Reading the description, and refusing its mistakes.
