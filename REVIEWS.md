@@ -45,3 +45,49 @@ SPEC.md, README.md or NOTES.md allows each of these, but it could trip up a teac
    of 1,076.6. The picture shows the extra rows, but the report doesn't.
 6. **`-o` only protects a file that holds exactly what was read.** So `(cat f; echo advance 4) |
    cutaway - -o f` replaces f with the picture, and so does naming another engine's description.
+
+## 2027-01-09, at 96f512b: no bug found in a second review
+
+### What was tried
+- 30 engines played in Chromium, most of them after real ones: a slant six, a VR6, a V10, a V12, a
+  W12, an X24, inverted and flat engines, and radials of up to 42 cylinders. At three speeds, and as
+  late as lap 900, the rods stayed on their pins, and the sparks and valves kept to the report's
+  times. No two labels overlapped. Only a long name was cut off, as in point 5.
+- 800 random engines, three in eight of them with 12 to 14 cylinders. Their 60 next best orders
+  matched trying every timing. Turning, mirroring or renumbering an engine changed neither its
+  evenness nor its shake. Orders listed as just as even were accepted as `order` lines, and came back
+  the same, except as in point 1.
+- 5,000 damaged descriptions, with extreme numbers, shuffled or repeated lines and stray characters.
+  Each was refused or drawn as well-formed XML, with no panic. So were names with markup in them, and
+  one with every Unicode character. Decimal commas, units and odd spaces between words are refused.
+- Saving over an old picture while being killed, under a file size limit, and from two runs at once.
+  The file always held one whole picture, and nothing was left beside it.
+- All 32,767 other orders of a V16 take 0.1 s, and 200 cylinders with one very short rod take 2 s.
+
+### For the owner to decide
+None of these breaks a rule in SPEC.md, README.md or NOTES.md. The first review's six still stand.
+
+1. **A 180° twin can't be given its other timing by the order that the report prints.** This engine
+   gets "1-2, with gaps of 540° 180°", and lists "1-2, with gaps of 180° 540°" as just as even. Adding
+   `order 1-2` changes nothing. `order 2-1` does get the second timing, but nothing says so, and the
+   report then calls it 1-2.
+
+       stroke 80
+       cylinder angle=0 crank=0 rod=140
+       cylinder angle=0 crank=180 rod=140
+
+2. **Two cylinders can be in the very same place.** Repeat the last line of examples/v-twin.engine, as
+   a slip in pasting would. It's accepted as three cylinders, and shakes by 9,659.6 N in place of
+   6,240.1. NOTES.md says that they're drawn in separate slices. Should rule 6 refuse them?
+3. **A rod can be short enough to pull its piston through the crankshaft.** With `rod=41` in
+   examples/single.engine, `--still 180` shows the piston's pin on the crank's center. README.md only
+   asks for more than half the stroke, so a typo such as `rod=89` for 189 in examples/v-twin.engine
+   gives 7,614.5 N with no warning.
+4. **The textbook's balanced engine doesn't show zero.** examples/inline-6.engine says that it "neither
+   shakes nor rocks", and its report says 3.1 N. That's right, and comes six times a turn, but a class
+   that expects none isn't told why.
+5. **A long name in capitals can run off the picture.** In Chromium with DejaVu Sans, this one loses
+   part of its last letter: `name MERCEDES-BENZ OM 617 AND BMW M20 WORKSHOP COMPARISON, AUTO MECHANICS
+   ROOM B, MR WOMACK`.
+6. **Two slips in the options pass in silence.** `-o handout.png` saves SVG under that name, and
+   `--still 90` without `-o` draws nothing. Both exit with 0.
