@@ -1,15 +1,7 @@
 # Notes
 
 ## Open questions about the spec
-- **What should happen when an advance leaves a valve open at the spark?** The advance's range allows
-  it, as with `exhaust opens=135` and `advance 45.1`, or `intake closes=135` and `advance -45.1`. Rule 2
-  forbids it, so we refuse just those descriptions, at the advance's line. A valve that opens or
-  closes exactly at the spark is shut then, and is accepted. To show a belt that has slipped further,
-  rule 2 would need an exception.
-- **Where is a valve set if an advance brings it within 45° of its own spark?** If neither 0° nor 360°
-  will do either, the chart's old fallback, that spark, would break rule 8. So we set the valve with
-  its piston at the bottom: half a turn after its spark for an intake, and half a turn before for an
-  exhaust. The alternative is to refuse such an advance.
+None.
 
 ## Rules that must always hold
 1. Every cylinder fires exactly once in two turns of the crank.
@@ -57,6 +49,8 @@
   The report and the diagram say "Cam advanced 4°" or "Cam retarded 18.5°", unless the advance is 0.
 - An `advance` line without a cam is a mistake, even `advance 0`. With half a cam, the mistake that's
   reported is the missing line.
+- An advance that leaves a valve open at the spark is refused at its own line. A valve that opens or
+  closes exactly at the spark is shut then, and is accepted.
 - The chart lists each stop once, by time, and leaves out any with nothing to set. A stop names all
   the cylinders that fire then, whether or not their valves are set there.
 - A valve rises and falls in one arch, with full lift at its centerline. It's never drawn into its
