@@ -146,9 +146,25 @@ test "a description that comes by standard input isn't replaced by its picture" 
   })
 }
 
+const single = "stroke 80\ncylinder angle=0 crank=0 rod=140\n"
+
+fn is_wrong_option(run: CommandResult, mentioned: Str) -> Bool {
+  run.exit_code == 2 and run.stdout == "" and run.stderr.contains(mentioned)
+}
+
+test "the picture isn't saved over another description, or as a PNG" with scenarios {
+  with_tool(() => {
+    write_file("single.engine", single)
+    write_file("twin.engine", v_twin)
+    expect is_wrong_option(run_command("single.engine -o twin.engine"), ".svg")
+    expect read_file("twin.engine") == v_twin
+    expect is_wrong_option(run_command("- -o handout.png", input: single), ".svg")
+    expect read_file("handout.png") is none
+  })
+}
+
 test "refuses a cam that's out of range, or has only one line" with scenarios {
   with_tool(() => {
-    single = "stroke 80\ncylinder angle=0 crank=0 rod=140\n"
     expect run_command(
       "-",
       input: single + "intake opens=10 closes=135.1\nexhaust opens=50 closes=10\n",
@@ -165,7 +181,6 @@ test "refuses a cam that's out of range, or has only one line" with scenarios {
 
 test "refuses an advance that's out of range, is repeated or has no cam" with scenarios {
   with_tool(() => {
-    single = "stroke 80\ncylinder angle=0 crank=0 rod=140\n"
     cam = "intake opens=10 closes=50\nexhaust opens=50 closes=10\n"
     for (description, message) in [
       (
