@@ -139,6 +139,9 @@ fn run(options: Options) {
 }
 
 fn main() -> u8 {
+  // A run that's refused makes no file and changes none.
+  claim if result == bad_engine or result == bad_input { io.save_or_print never called }
+
   options = cli.read<Options>("cutaway") catch e { return cli.report(e) }
   run(options) catch stop {
     return io.report(stop.exit_code, "cutaway: {system.unquoted_line(stop.message)}")

@@ -163,6 +163,55 @@ test "the picture isn't saved over another description, or as a PNG" with scenar
   })
 }
 
+table Folder | path: Str {
+  here       | ""
+  dot        | "./"
+  dotted     | "term.2/"
+  svg        | "old.svg/"
+}
+
+table Stem | text: Str {
+  plain    | "v8"
+  dotted   | "v8.engine.v2"
+  hidden   | ".v8"
+  svg      | "svg"
+}
+
+table Ending | text: Str  | is_picture: Bool {
+  lower      | ".svg"     | true
+  upper      | ".SVG"     | true
+  mixed      | ".sVg"     | true
+  engine     | ".engine"  | false
+  png        | ".png"     | false
+  longer     | ".svgz"    | false
+  shorter    | ".sv"      | false
+  run_on     | ".xsvg"    | false
+  backup     | ".svg.bak" | false
+  dot        | "."        | false
+}
+
+test "a picture only goes in a file that ends in .svg, or has no dot in its name" (
+  folder: Folder,
+  stem: Stem,
+  ending: Ending?,
+  is_there: Bool,
+) with scenarios {
+  with_tool(() => {
+    path = "{folder.path}{stem.text}{ending?.text else ""}"
+    write_file("{folder.path}neighbor", "")
+    if is_there { write_file(path, single) }
+    before = read_file(path)
+    run = run_command("twin -o {path}")
+    is_allowed = ending?.is_picture else (stem is :plain | :svg)
+    if is_allowed {
+      expect run == CommandResult { stdout: v_twin_report }
+      expect read_file(path) is some(svg) and svg.starts_with("<svg")
+    } else {
+      expect is_wrong_option(run, ".svg") and read_file(path) == before
+    }
+  })
+}
+
 test "refuses a cam that's out of range, or has only one line" with scenarios {
   with_tool(() => {
     expect run_command(
