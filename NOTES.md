@@ -16,6 +16,7 @@ None.
 9. An advance moves every opening and closing by the same amount, so the durations, the overlap and
    the lobe separation never change.
 10. Strokes, sparks, the firing order and the shake don't depend on the cam or its advance.
+11. A run that's refused makes no file and changes none.
 
 ## Other rules that a user would notice
 - Evenness is the least sum of squared gaps, compared exactly. So the chosen order needn't have the

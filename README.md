@@ -17,7 +17,11 @@ With a cam, the report adds the valve timing and a chart for setting valve clear
 picture, the valves follow the cam, each lane of the strip shows when they're open, and a round
 valve timing diagram has a pointer that follows cylinder 1.
 
-With `-o /dev/stdout` the picture can be piped on, and the report goes to standard error.
+If the last part of the `-o` path has a dot in it, it has to end in `.svg`, in any mix of capitals.
+A name without a dot is allowed too. So with `-o /dev/stdout` the picture can be piped on, and the
+report goes to standard error. The description that's being read is never replaced, whatever it's
+called. Other files are only protected by the name that you type: `-o` does replace one that has no
+dot in its name or ends in `.svg`, and whatever a link with such a name leads to.
 
 It exits with 1 for a mistake in the description, with 2 for a wrong option or a file that can't be
 read, and with 3 if the output can't be written.
@@ -73,6 +77,7 @@ Proved for any number of cylinders, whenever the program gives an answer:
   between sparks. That holds with an `order` line too.
 - The picture, the report's firing order and the chart all get the chosen sparks. Nothing is drawn
   or saved once a description or its order has been refused.
+- A run that's refused, with 1 or 2, makes no file and changes none.
 - A valve is open just between its cam's opening and closing as installed, with full lift halfway.
 - Whatever the cam, both valves are shut at the spark. Without an advance, they're also shut for 45°
   before and after it. With one, a valve can close just before the spark, or open just after it.
@@ -104,8 +109,8 @@ These are only tested:
   the list of other orders, for up to nine. Both are compared with trying every timing.
 - The shake, against textbook results and the pistons' measured motion, and that it never goes past
   its reported peak by more than one part in ten thousand.
-- That `-o` doesn't replace the description, and that the picture and the report each arrive whole.
-  test/route_files.py tries links, pipes and redirections.
+- Which names `-o` takes, that it doesn't replace the description, and that the picture and the
+  report each arrive whole. test/route_files.py tries links, pipes and redirections.
 - The angle at which a rod is drawn, which has to bring its end onto the crank pin.
 - The report's firing table, shake, valve timing and chart, which test/read_report.py compares with
   a separate model. That includes which of 0° and 360° a valve gets when both would do, and which

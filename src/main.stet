@@ -25,17 +25,25 @@ claim never uses files except [files.read, io.save_or_print]
 // Finds an engine's most even firing order, adds up its shake, and draws it running.
 data Options {
   engine: cli.FileOrDash,  // the engine's description, or - for standard input
-  out: cli.File?,          // save the picture here, as SVG
+  out: cli.File?,          // save the picture here, as in v8.svg
   seconds: Seconds = 4,    // how long the picture takes for two turns of the crank
   still: Degrees?,         // draw one frame, this many degrees after cylinder 1 fires
   others: Size = 7,        // how many other firing orders to list
 }
+  where out is not some(file) or is_picture_name(file.text()),
+    "the name after -o has to end in .svg"
 
 Options is cli.Cli {
   engine as "ENGINE", out as "-o --out FILE", still as "--still DEGREES"
 }
 
 type Seconds = Number where it > 0, "has to be above 0"
+
+// A name with no dot is allowed too, for the sake of /dev/stdout and pipes.
+fn is_picture_name(path: Str) -> Bool {
+  name = path.trim_chars("/").split('/').last() else path
+  not name.has('.') or name.lower_ascii().ends_with(".svg")
+}
 
 // Why a run ended early.
 data Stop { exit_code: u8, message: Text }

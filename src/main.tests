@@ -146,6 +146,18 @@ test "a description that comes by standard input isn't replaced by its picture" 
   })
 }
 
+test "a description isn't replaced even if it's named like a picture" with scenarios {
+  with_tool(() => {
+    write_file("twin.svg", v_twin)
+    expect run_command("{each("twin.svg", "-")} -o twin.svg", input: v_twin) == CommandResult {
+      exit_code: 2,
+      stderr: "cutaway: the picture would replace the description\n",
+    }
+
+    expect read_file("twin.svg") == v_twin
+  })
+}
+
 const single = "stroke 80\ncylinder angle=0 crank=0 rod=140\n"
 
 fn is_wrong_option(run: CommandResult, mentioned: Str) -> Bool {

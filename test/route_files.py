@@ -68,3 +68,11 @@ for route, stream in ROUTES:
 
 assert run('"$PROGRAM" engine -o /dev/null > /dev/null').stderr == ""
 assert run('"$PROGRAM" engine -o /dev/stdout 2> /dev/full').returncode == 3
+
+# A name that isn't a picture's is refused, and the folder is left just as it was.
+Path("other.engine").write_text("stroke 90\n")
+before = sorted(os.listdir())
+for name in "other.engine", "other.engine/", "handout.png", ".", "..":
+    result = run(f'"$PROGRAM" engine -o {name}')
+    assert (result.returncode, result.stdout) == (2, "") and ".svg" in result.stderr
+    assert sorted(os.listdir()) == before and Path("other.engine").read_text() == "stroke 90\n"
