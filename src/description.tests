@@ -45,6 +45,18 @@ test "a rod has to be longer than half the stroke, wherever the stroke is given"
   expect mistake_in("{twin}\n\ncylinder angle=0 crank=0 rod=40.25").starts_with("7: the rod has to")
 }
 
+test "the first cylinder that's in an earlier one's place is reported, even before a stale order" {
+  repeats = """
+    stroke 80
+    cylinder angle=-45 crank=0 rod=140 row=3
+    cylinder angle=45 crank=0 rod=140 row=3
+    cylinder angle=315 crank=180 rod=150
+    cylinder angle=45 crank=0 rod=140 row=3
+    """
+  expect mistake_in(repeats + each("", "\norder 1-2"))
+    == "4: cylinder 3 is in the same place as cylinder 1"
+}
+
 test "an order names each cylinder once" {
   expect parse("order 2 - 1\n{twin}").order == [[1], [0]]
   expect parse("order 1+2\n{twin}").order == [[0, 1]]

@@ -224,6 +224,24 @@ test "a picture only goes in a file that ends in .svg, or has no dot in its name
   })
 }
 
+test "a cylinder whose line was pasted twice is refused" with scenarios {
+  with_tool(() => {
+    pasted = """
+      stroke 102
+      piston 600
+      cylinder angle=-22.5 crank=0 rod=189 row=1
+      cylinder angle=22.5 crank=0 rod=189 row=1
+      cylinder angle=22.5 crank=0 rod=189 row=1
+      """
+    expect run_command(each("-", "- -o out.svg"), input: pasted) == CommandResult {
+      exit_code: 1,
+      stderr: "cutaway: line 5: cylinder 3 is in the same place as cylinder 2\n",
+    }
+
+    expect read_file("out.svg") is none
+  })
+}
+
 test "refuses a cam that's out of range, or has only one line" with scenarios {
   with_tool(() => {
     expect run_command(
