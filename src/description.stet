@@ -1,7 +1,7 @@
 // Reads the text in which a teacher describes an engine. README.md gives the format.
 import ./angles { Degrees, TurnAngle, within_turn }
 import ./cam { Advance, Cam, CardAngle, Lobe, Tenths }
-import ./engine { Amount, Cylinder, Engine, Number, Order, Row, can_turn }
+import ./engine { Amount, Cylinder, Engine, Number, Order, Row, are_apart, can_turn }
 
 // `line` is none if the mistake is in the description as a whole.
 pub data Mistake { line: Int?, message: Text }
@@ -26,6 +26,8 @@ data Draft {
 }
 
 pub fn parse(text: Str) -> Engine {
+  claim if succeeds { are_apart(result.cylinders) }
+
   var draft = Draft {}
   for index, line in text.trim_prefix("\u{feff}").lines() {
     (content, _) = line.cut('#')

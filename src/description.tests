@@ -57,6 +57,33 @@ test "the first cylinder that's in an earlier one's place is reported, even befo
     == "4: cylinder 3 is in the same place as cylinder 1"
 }
 
+// There are few places, so that they often repeat. Two of the directions are a hair apart.
+data Placed { direction: Few, turns: i8, row: Few?, crank: u8, rod: u8 }
+type Few = Int where 1 <= it <= 3
+
+test "an engine is refused just when two of its cylinders are in one place" (
+  first: Placed,
+  others: List<Placed>,
+) {
+  var text = "stroke 1", places = List<(Int, Int)>(), mistakes = List<Text>()
+  for at, drawn in [first] + others {
+    angle = Degrees.units([0, 1, 315 * degree][drawn.direction - 1] + Int(drawn.turns) * 360_000)
+    text.add("\n\ncylinder angle={angle} crank={drawn.crank} rod={Int(drawn.rod) + 1}")
+    if drawn.row is some(row) { text.add(" row={row}") }
+
+    place = (drawn.row else (at + 1), drawn.direction)
+    if places.find(place) is some(earlier) {
+      mistakes.push(
+        "{2 * at + 3}: cylinder {at + 1} is in the same place as cylinder {earlier + 1}"
+      )
+    }
+
+    places.push(place)
+  }
+
+  expect mistake_in(text) == (mistakes.first() else "no mistake")
+}
+
 test "an order names each cylinder once" {
   expect parse("order 2 - 1\n{twin}").order == [[1], [0]]
   expect parse("order 1+2\n{twin}").order == [[0, 1]]

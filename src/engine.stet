@@ -38,6 +38,16 @@ pub fn can_turn(rod: Amount, stroke: Amount) -> Bool {
   rod.units > stroke.units / 2
 }
 
+// Whether no two cylinders both share a row and point the same way.
+pub spec fn are_apart(cylinders: [Cylinder]) -> Bool {
+  every later in 0..cylinders.size {
+    every earlier in 0..later {
+      cylinders[earlier].row != cylinders[later].row
+        or cylinders[earlier].angle != cylinders[later].angle
+    }
+  }
+}
+
 // Where a cylinder's crank pin points at a given time.
 pub fn Engine.pin_direction(self, cylinder: Cylinder, time: Int) -> TurnAngle {
   first = @cylinders[0]

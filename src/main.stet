@@ -7,7 +7,7 @@ import ./angles { Degrees }
 import ./animation { Player }
 import ./choice
 import ./description
-import ./engine { Engine, Number }
+import ./engine { Engine, Number, are_apart }
 import ./picture
 import ./report
 
@@ -21,6 +21,11 @@ claim before report.firing_section(timing) { choice.choose(_) returned timing }
 claim before report.chart_section(_, timing) { choice.choose(_) returned timing }
 claim before io.save_or_print(_, _) { picture.draw returned _ }
 claim never uses files except [files.read, io.save_or_print]
+
+// No engine with two cylinders in the same place is reported or drawn.
+claim before report.heading(engine) { are_apart(engine.cylinders) }
+claim before report.shake_section(engine) { are_apart(engine.cylinders) }
+claim before picture.draw(engine, _, _) { are_apart(engine.cylinders) }
 
 // Finds an engine's most even firing order, adds up its shake, and draws it running.
 data Options {
