@@ -17,6 +17,7 @@ None.
    the lobe separation never change.
 10. Strokes, sparks, the firing order and the shake don't depend on the cam or its advance.
 11. A run that's refused makes no file and changes none.
+12. No engine with two cylinders in the same place is reported or drawn.
 
 ## Other rules that a user would notice
 - Evenness is the least sum of squared gaps, compared exactly. So the chosen order needn't have the
@@ -28,6 +29,8 @@ None.
 - Without an `order` line, the pick among equally even orders is fixed, but needn't be a maker's.
 - Gaps that are within a degree of each other are reported as "almost evenly".
 - An `order` line may begin with any cylinder. If it fits several timings, it gets the most even.
+- Of cylinders in the same place, the first that repeats an earlier one is reported, at its line.
+  That comes after a rod that's too short, and before a mistake in the order or a missing cam line.
 - All pistons have the same stroke and mass, and every rod runs on the crank pin itself, so a radial
   has no master rod.
 - The crank turns at a steady speed. Peaks are sampled every quarter of a degree, or down to every

@@ -43,6 +43,8 @@ numbered from 1 in the order of their lines. A `#` begins a comment, even in a n
 - `angle` is where the cylinder points, and `crank` is where its crank pin points.
 - `rod` is the rod's length in mm. It has to be longer than half the stroke.
 - `row` is its place along the crank, from 1 at the front. It defaults to the cylinder's number.
+  Two cylinders can't both share a row and point the same way, even with different cranks or rods.
+  Angles that differ by whole turns are the same.
 - `order` picks among equally even orders, as in `1-5-3-6-2-4`. A `+` joins cylinders that fire
   together. An order that the crank doesn't allow, or that's less even than the best, is refused.
 
@@ -78,6 +80,8 @@ Proved for any number of cylinders, whenever the program gives an answer:
 - The picture, the report's firing order and the chart all get the chosen sparks. Nothing is drawn
   or saved once a description or its order has been refused.
 - A run that's refused, with 1 or 2, makes no file and changes none.
+- No engine is reported or drawn with two cylinders that share a row and a direction. Reading the
+  rows and angles, and naming the right two cylinders, are only tested.
 - A valve is open just between its cam's opening and closing as installed, with full lift halfway.
 - Whatever the cam, both valves are shut at the spark. Without an advance, they're also shut for 45°
   before and after it. With one, a valve can close just before the spark, or open just after it.

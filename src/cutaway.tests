@@ -14,7 +14,7 @@ test "a radial fits in one slice" {
 }
 
 test "cylinders that would overlap are drawn apart" {
-  expect sliced(["angle=5 row=1", "angle={each(5, 20, 355)} row=1"]) == [[0], [1]]
+  expect sliced(["angle=5 row=1", "angle={each("5.001", "20", "355")} row=1"]) == [[0], [1]]
 }
 
 test "any engine can be drawn, with every cylinder in it once" (engine: Engine) {

@@ -1,7 +1,7 @@
 // Reads the text in which a teacher describes an engine. README.md gives the format.
 import ./angles { Degrees, TurnAngle, within_turn }
 import ./cam { Advance, Cam, CardAngle, Lobe, Tenths }
-import ./engine { Amount, Cylinder, Engine, Number, Order, Row, are_apart, can_turn }
+import ./engine { Amount, Cylinder, Engine, Number, Order, Row, are_apart, can_turn, first_repeat }
 
 // `line` is none if the mistake is in the description as a whole.
 pub data Mistake { line: Int?, message: Text }
@@ -75,6 +75,12 @@ fn Draft.finish(self) -> Engine {
   if @cylinders.find_where(cylinder => not can_turn(cylinder.rod, stroke)) is some(index) {
     message = "the rod has to be longer than half the stroke, or the crank can't turn"
     fail Mistake { line: @cylinder_lines[index], message }
+  }
+
+  // This comes before the order, which a line that was pasted twice spoils too.
+  if first_repeat(@cylinders) is some((earlier, later)) {
+    message = "cylinder {later + 1} is in the same place as cylinder {earlier + 1}"
+    fail Mistake { line: @cylinder_lines[later], message }
   }
 
   var order: Order? = none

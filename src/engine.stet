@@ -48,6 +48,23 @@ pub spec fn are_apart(cylinders: [Cylinder]) -> Bool {
   }
 }
 
+// Finds the first cylinder that's in an earlier one's place, and returns both their indexes.
+pub fn first_repeat(cylinders: [Cylinder]) -> (Size, Size)? {
+  claim if result is none { are_apart(cylinders) }
+
+  var taken = Map<(Row, TurnAngle), Size>()
+  for index, cylinder in cylinders {
+    invariant are_apart(cylinders[..index])
+    invariant every at in 0..index { taken.has((cylinders[at].row, cylinders[at].angle)) }
+
+    place = (cylinder.row, cylinder.angle)
+    if taken.get(place) is some(earlier) { return (earlier, index) }
+    taken[place] = index
+  }
+
+  none
+}
+
 // Where a cylinder's crank pin points at a given time.
 pub fn Engine.pin_direction(self, cylinder: Cylinder, time: Int) -> TurnAngle {
   first = @cylinders[0]

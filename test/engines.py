@@ -22,15 +22,15 @@ EXTREMES = [
     extreme_engine("stroke 80", (0, 0, 150, 1), (90, 33.3, 40.001, 2)),
     extreme_engine("stroke 80", (10, 0, 4000, 1), (-70, 100, 100, 1)),
     # A short rod has two spikes, and the other piston decides which makes the greater shake.
-    extreme_engine("stroke 80", (0, 0, 150, 1), (0, 90.1, 40.001, 1)),
-    extreme_engine("stroke 80", (0, 0, 150, 1), (0, 270.1, 40.001, 1)),
+    extreme_engine("stroke 80", (0, 0, 150, 1), (0.001, 90.101, 40.001, 1)),
+    extreme_engine("stroke 80", (0, 0, 150, 1), (0.001, 270.101, 40.001, 1)),
     # Almost even orders that tie, and some that only just miss a tie.
     extreme_engine("stroke 80", *[(0, crank, 150, row) for row, crank
                                   in enumerate((0, 180.001, 180, 0.001), 1)]),
     extreme_engine("stroke 80", *[(0, crank, 150, row) for row, crank
                                   in enumerate((0, 120, 240, 240.001, 120.001, 0.002), 1)]),
-    # Cylinders that fire together, and share both a row and a direction.
-    extreme_engine("stroke 80", *[(180, 7, 150, 5)] * 4),
+    # Cylinders that fire together, and are as near to being in one place as they can be.
+    extreme_engine("stroke 80", *[(f"180.00{at}", f"7.00{at}", 150, 5) for at in range(4)]),
     # A V that only fits with a narrower bore, and one that's too narrow for that.
     extreme_engine("stroke 80", (14, 0, 150, 9), (-14, 0, 150, 9), (5, 90, 150, 2), (-5, 90, 150, 2)),
     # A name that XML can't hold as it is.
@@ -55,7 +55,8 @@ CAMS = [with_cam(odd_engine(size), *card) for size, card in (
     (1, (134.9, 45.1, -45, -44.9)), (1, (-45, -45, 135, 45)), (1, (0.1, 135, -45, -0.1)))]
 
 # Full lift at the top, with a long rod's piston lingering there, and cylinders that fire together.
-CAMS.append(with_cam(extreme_engine("stroke 80", *[(0, 0, 4000, 1)] * 3), 135, -45, -45, 135))
+CAMS.append(with_cam(extreme_engine("stroke 80", *[(at / 1000, at / 1000, 4000, 1) for at in range(3)]),
+                     135, -45, -45, 135))
 
 ADVANCED = [with_cam(odd_engine(size), *card) + f"advance {advance}\n" for size, card, advance in (
     (3, (28, 72, 78, 30), 4), (2, (28, 72, 78, 30), -18.5), (1, (28, 72, 78, 30), 0),
