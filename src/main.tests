@@ -89,6 +89,20 @@ test "takes an order that's as even as any, and explains why it refuses another"
   })
 }
 
+test "a 180° twin's report says which order gets its other timing" with scenarios {
+  with_tool(() => {
+    twin = "{single}cylinder angle=0 crank=180 rod=140\n"
+    report = run_command("-", input: twin).stdout
+    expect report.contains("\nFiring order 1-2, with gaps of 540° 180°\n")
+    expect report.contains("\n  Just as even: 1-2, with gaps of 180° 540° (use order 2-1)\n")
+    expect run_command("-", input: "{twin}order 1-2").stdout == report
+
+    other = run_command("- -o Twin.v2.SVG --still 180", input: "{twin}order 2-1").stdout
+    expect other.contains("\nFiring order 1-2, with gaps of 180° 540°\n")
+    expect other.contains("\n  Just as even: 1-2, with gaps of 540° 180°\n")
+  })
+}
+
 test "no two of the listed orders read the same" with scenarios {
   with_tool(() => {
     listed =
