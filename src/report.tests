@@ -1,4 +1,6 @@
-import ./models { card }
+import ./choice
+import ./description
+import ./models { DrawnCrank, card, tops_of }
 
 test "gaps that differ only by rounding are summed up" {
   sevenths: List<TurnAngle> = [0, 51_429, 102_857, 154_286, 205_714, 257_143, 308_571]
@@ -11,6 +13,43 @@ test "counts the ways to fire, as a power once there are too many to write" {
   (size, expected) = each((1, "no other order."), (40, "549,755,813,888 ways"), (41, "2^40 ways"))
   tops = List.filled<TurnAngle>(size, 0)
   expect others_section(tops, firing.most_even(tops), 0).starts_with("This crank allows {expected}")
+}
+
+// Does as a teacher would with each just-as-even line: gives the order that it says, and then goes
+// on from that report.
+fn check_listed_orders(tops: [TurnAngle]) {
+  cylinders = tops.map(top => "cylinder angle={angles.Degrees.units(top)} crank=0 rod=9").join("\n")
+  text = "stroke 8\n{cylinders}\norder"
+  var chosen = firing.most_even(tops)
+  for _ in 0..2 {
+    for line in others_section(tops, chosen, 20).lines() {
+      tie = line.strip_prefix("  Just as even: ") else {
+        expect not line.contains("use order")
+        continue
+      }
+
+      (listed, hint) = tie.cut_text(" (use order ")
+      (own_order, _) = listed.cut(',')
+      chosen = choice.choose(description.parse("{text} {own_order}"))
+      if hint is some(order) {
+        expect summary(chosen) != listed
+        chosen = choice.choose(description.parse("{text} {order.trim_suffix(")")}"))
+      }
+
+      expect summary(chosen) == listed
+    }
+  }
+}
+
+test "every timing that's just as even can be had by the order that its line gives" (
+  crank: DrawnCrank,
+) {
+  check_listed_orders(tops_of(crank))
+}
+
+test "so can those of every crank with up to four cylinders at eighths of a turn" {
+  crank: DrawnCrank = List.filled_by(each(0..=3), _ => :eighth(each(0..8)))
+  check_listed_orders(tops_of(crank))
 }
 
 test "valve timing prints exactly, without trailing zeros" {
