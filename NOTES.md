@@ -18,6 +18,7 @@ None.
 10. Strokes, sparks, the firing order and the shake don't depend on the cam or its advance.
 11. A run that's refused makes no file and changes none.
 12. No engine with two cylinders in the same place is reported or drawn.
+13. Every timing that's listed as just as even can be had by the order that its line says to use.
 
 ## Other rules that a user would notice
 - Evenness is the least sum of squared gaps, compared exactly. So the chosen order needn't have the
@@ -28,7 +29,8 @@ None.
 - Times are degrees after cylinder 1 fires. Two timings that only swap the turns count as one.
 - Without an `order` line, the pick among equally even orders is fixed, but needn't be a maker's.
 - Gaps that are within a degree of each other are reported as "almost evenly".
-- An `order` line may begin with any cylinder. If it fits several timings, it gets the most even.
+- An `order` line may begin with any cylinder. If it fits several timings, it gets the most even. If
+  those tie, it gets the one whose long gap comes soonest in the line.
 - Of cylinders in the same place, the first that repeats an earlier one is reported, at its line.
   That comes after a rod that's too short, and before a mistake in the order or a missing cam line.
 - All pistons have the same stroke and mass, and every rod runs on the crank pin itself, so a radial

@@ -47,6 +47,8 @@ numbered from 1 in the order of their lines. A `#` begins a comment, even in a n
   Angles that differ by whole turns are the same.
 - `order` picks among equally even orders, as in `1-5-3-6-2-4`. A `+` joins cylinders that fire
   together. An order that the crank doesn't allow, or that's less even than the best, is refused.
+  A 180° twin's two timings both read 1-2, so the report adds "(use order 2-1)" to the one that
+  `order 1-2` wouldn't get.
 
 ### The cam
 Without a cam, each valve is open for exactly its own stroke. To give every cylinder one, add both of
@@ -111,6 +113,8 @@ These are only tested:
 - That the strokes, sparks, firing order and shake are the same with any cam and advance.
 - That an `order` line gets the order it names or the right refusal, for up to six cylinders, and
   the list of other orders, for up to nine. Both are compared with trying every timing.
+- That each timing that's listed as just as even can be had by the order that its line gives, for up
+  to nine cylinders. Every run also checks that order before it lists the timing.
 - The shake, against textbook results and the pistons' measured motion, and that it never goes past
   its reported peak by more than one part in ten thousand.
 - Which names `-o` takes, that it doesn't replace the description, and that the picture and the

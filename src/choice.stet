@@ -1,6 +1,6 @@
 // Decides the engine's timing. Many cranks have several equally even orders, so a description may
 // name the one that it wants, but it can't have a less even one.
-import ./angles { TurnAngle, cycle, turn, within_cycle, within_turn }
+import ./angles { CycleAngle, TurnAngle, cycle, turn, within_cycle, within_turn }
 import ./engine { Engine, Order }
 import ./firing { Timing, is_allowed, squared_gaps }
 
@@ -24,6 +24,19 @@ pub fn choose(engine: Engine) -> Timing {
   asked = timing_for(tops, order) else fail Refusal.impossible(best)
   if firing.unevenness(asked) > firing.unevenness(best) { fail Refusal.less_even(asked, best) }
   asked
+}
+
+// Returns an order that gets this timing, which has to be one of the most even. If two of those
+// fire in the same order, as a 180° twin's do, where the order begins decides between them.
+pub fn order_for(tops: [TurnAngle], timing: [CycleAngle]) -> Order {
+  var order = firing.order_of(timing)
+  for _ in 0..order.size {
+    if timing_for(tops, order) is some(found) and found == timing { return order }
+    first = order.remove(0)
+    order.push(first)
+  }
+
+  panic("a most even timing's order gets it, if it begins just before the longest gap")
 }
 
 // Returns the most even timing that fires in this order, or none if the crank doesn't allow it.

@@ -8,6 +8,7 @@
 part proofs/firing
 
 import ./angles { CycleAngle, TurnAngle, cycle, turn }
+import ./engine { Order }
 
 // When each cylinder fires, by its index.
 pub type Timing = List<CycleAngle>
@@ -161,11 +162,22 @@ pub fn unevenness(timing: [CycleAngle]) -> Int {
   gaps(timing).sum(gap => gap * gap)
 }
 
-// Writes a firing order as mechanics do, as in "1-3-4-2". A plus joins cylinders that fire
-// together.
-pub fn order_text(timing: [CycleAngle]) -> Text {
+pub fn order_of(timing: [CycleAngle]) -> Order {
   sparks(timing)
     .chunks_by(spark => spark.time)
-    .map(together => together.map(spark => "{spark.cylinder + 1}").join("+"))
-    .join("-")
+    .map(together => together.map(spark => spark.cylinder))
+}
+
+// Writes a firing order as mechanics do, as in "1-3-4-2". A plus joins cylinders that fire
+// together.
+pub fn order_text(order: Order) -> Text {
+  var text = ""
+  for step, together in order {
+    for at, cylinder in together {
+      if at > 0 { text.push('+') } else if step > 0 { text.push('-') }
+      text.add_int(cylinder + 1)
+    }
+  }
+
+  text
 }

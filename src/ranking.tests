@@ -14,7 +14,7 @@ test "lists the same timings as trying them all" (crank: DrawnCrank, wanted: Wan
 
 test "an inline six has its four even orders first" {
   listed = most_even_first(in_degrees([0, 120, 240, 240, 120, 0]), 4)
-  expect listed.map(timing => firing.order_text(timing)).sorted()
+  expect listed.map(timing => firing.order_text(firing.order_of(timing))).sorted()
     == ["1-2-3-6-5-4", "1-2-4-6-5-3", "1-5-3-6-2-4", "1-5-4-6-2-3"]
 }
 

@@ -32,13 +32,22 @@ pub fn others_section(tops: [TurnAngle], chosen: [CycleAngle], wanted: Size) -> 
   count = if tops.size <= 40 { (1 << (tops.size - 1)).with_commas() } else { "2^{tops.size - 1}" }
   var text = "This crank allows {count} ways to fire.\n"
   others = ranking.most_even_first(tops, wanted + 1).filter(timing => timing != chosen)
+  least_unevenness = firing.unevenness(chosen)
   for timing in others.first_items(wanted) {
-    is_tie = firing.unevenness(timing) == firing.unevenness(chosen)
-    verdict = if is_tie { "Just as even:" } else { "Less even:   " }
-    text.add("  {verdict} {summary(timing)}\n")
+    if firing.unevenness(timing) == least_unevenness {
+      text.add("  Just as even: {summary(timing)}{order_hint(tops, timing)}\n")
+    } else {
+      text.add("  Less even:    {summary(timing)}\n")
+    }
   }
 
   text
+}
+
+// A timing is listed from cylinder 1, so this only speaks up if its order has to begin elsewhere.
+fn order_hint(tops: [TurnAngle], timing: [CycleAngle]) -> Text {
+  order = choice.order_for(tops, timing)
+  if order[0].has(0) { "" } else { " (use order {firing.order_text(order)})" }
 }
 
 pub fn shake_section(engine: Engine) -> Text {
@@ -112,7 +121,7 @@ pub fn refusal_text(refusal: Refusal) -> Text {
 }
 
 pub fn summary(timing: [CycleAngle]) -> Text {
-  "{firing.order_text(timing)}, {spacing_text(timing)}"
+  "{firing.order_text(firing.order_of(timing))}, {spacing_text(timing)}"
 }
 
 // Gaps within a degree of each other come from rounded angles, such as a seventh of a turn. Other
