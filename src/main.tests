@@ -238,6 +238,13 @@ test "a picture only goes in a file that ends in .svg, or has no dot in its name
   })
 }
 
+test "a still or a speed without -o is a wrong option" with scenarios {
+  with_tool(() => {
+    option = each("--still 90", "--seconds 12", "--seconds 4")
+    expect is_wrong_option(run_command("- {option}", input: single), " -o")
+  })
+}
+
 test "a cylinder whose line was pasted twice is refused" with scenarios {
   with_tool(() => {
     pasted = """
