@@ -245,6 +245,39 @@ test "a still or a speed without -o is a wrong option" with scenarios {
   })
 }
 
+table Value | text: Str | is_angle: Bool | is_time: Bool {
+  usual     | "4"       | true           | true
+  fraction  | "0.001"   | true           | true
+  zero      | "0"       | true           | false
+  negative  | "-30"     | true           | false
+  too_fine  | "0.0001"  | false          | false
+  word      | "slow"    | false          | false
+}
+
+test "a run that's told how to draw either saves a picture or says why not" (
+  still: Value?,
+  seconds: Value?,
+  has_out: Bool,
+) with scenarios {
+  with_tool(() => {
+    var command = "twin"
+    if still is some(value) { command.add(" --still {value.text}") }
+    if seconds is some(value) { command.add(" --seconds {value.text}") }
+    if has_out { command.add(" -o out.svg") }
+
+    run = run_command(command)
+    if not has_out and (still is not none or seconds is not none) {
+      expect is_wrong_option(run, " -o")
+    } else if still?.is_angle == false or seconds?.is_time == false {
+      expect is_wrong_option(run, "has to be")
+    } else {
+      expect run == CommandResult { stdout: v_twin_report }
+    }
+
+    expect (read_file("out.svg") is not none) == (has_out and run.exit_code == 0)
+  })
+}
+
 test "a cylinder whose line was pasted twice is refused" with scenarios {
   with_tool(() => {
     pasted = """
