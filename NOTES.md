@@ -63,5 +63,7 @@ None.
   piston, so the picture doesn't say whether a real one would hit.
 - The round diagram is a spiral of both turns, since a valve can be open for more than one. It words
   a negative number by its side, so an intake with `opens=-16` reads "16° after top".
-- Without `-o` nothing is drawn. `-o` never replaces the description, even one that's piped in, so
-  it refuses any file that holds exactly what was read.
+- `-o` never replaces the description, even one that's piped in, so it refuses any file that holds
+  exactly what was read.
+- Options are checked before the description is read, and a missing `-o` before a bad value for
+  `--still` or `--seconds`.

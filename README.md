@@ -23,6 +23,8 @@ report goes to standard error. The description that's being read is never replac
 called. Other files are only protected by the name that you type: `-o` does replace one that has no
 dot in its name or ends in `.svg`, and whatever a link with such a name leads to.
 
+Without `-o` nothing is drawn, so `--still` or `--seconds` is then a wrong option.
+
 It exits with 1 for a mistake in the description, with 2 for a wrong option or a file that can't be
 read, and with 3 if the output can't be written.
 
@@ -117,6 +119,7 @@ These are only tested:
   to nine cylinders. Every run also checks that order before it lists the timing.
 - The shake, against textbook results and the pistons' measured motion, and that it never goes past
   its reported peak by more than one part in ten thousand.
+- That `--still` and `--seconds` are refused without `-o`.
 - Which names `-o` takes, that it doesn't replace the description, and that the picture and the
   report each arrive whole. test/route_files.py tries links, pipes and redirections.
 - The angle at which a rod is drawn, which has to bring its end onto the crank pin.

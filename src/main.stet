@@ -3,7 +3,7 @@ import cli
 import io
 import system
 import unix { Stderr }
-import ./angles { Degrees }
+import ./angles
 import ./animation { Player }
 import ./choice
 import ./description
@@ -31,18 +31,18 @@ claim before picture.draw(engine, _, _) { are_apart(engine.cylinders) }
 data Options {
   engine: cli.FileOrDash,  // the engine's description, or - for standard input
   out: cli.File?,          // save the picture here, as in v8.svg
-  seconds: Seconds = 4,    // how long the picture takes for two turns of the crank
-  still: Degrees?,         // draw one frame, this many degrees after cylinder 1 fires
+  seconds: Text?,          // how long the picture takes for two turns of the crank (4 by default)
+  still: Text?,            // draw one frame, this many degrees after cylinder 1 fires
   others: Size = 7,        // how many other firing orders to list
 }
   where out is not some(file) or is_picture_name(file.text()),
-    "the name after -o has to end in .svg"
+    "the name after -o has to end in .svg",
+    out is not none or (seconds is none and still is none),
+    "--still and --seconds need -o, or nothing is drawn"
 
 Options is cli.Cli {
-  engine as "ENGINE", out as "-o --out FILE", still as "--still DEGREES"
+  engine as "ENGINE", out as "-o --out FILE", seconds as "--seconds N", still as "--still DEGREES"
 }
-
-type Seconds = Number where it > 0, "has to be above 0"
 
 // A name with no dot is allowed too, for the sake of /dev/stdout and pipes.
 fn is_picture_name(path: Str) -> Bool {
@@ -83,12 +83,21 @@ fn parse_engine(bytes: [u8]) -> Engine {
   }
 }
 
+// These two options are text until here, so that a missing -o is reported whatever their values.
 fn player_for(options: Options) -> Player {
-  if options.still is some(degrees) {
+  seconds = if options.seconds is some(text) { parse_number("--seconds", text) } else { 4 }
+  if seconds <= 0 { fail cli.invalid("cutaway", "--seconds: has to be above 0") }
+  if options.still is some(text) {
+    degrees = parse_number("--still", text)
     return Player { start: angles.within_cycle(degrees.units), loop_seconds: none }
   }
 
-  Player { start: 0, loop_seconds: F64(options.seconds) }
+  Player { start: 0, loop_seconds: F64(seconds) }
+}
+
+fn parse_number(option: Literal, text: Str) -> Number {
+  Number.read(text)
+    else fail cli.invalid("cutaway", "{option} has to be a number with at most 3 decimal places")
 }
 
 // A terminal or /dev/null doesn't count, since it can take the report as well.
@@ -124,7 +133,7 @@ fn print_report(text: Str, is_stdout_taken: Bool) {
   }
 }
 
-fn run(options: Options) {
+fn run(options: Options, player: Player) {
   source = read_source(options.engine.path())
   engine = parse_engine(source.bytes)
   timing = choice.choose(engine) catch refusal {
@@ -133,7 +142,7 @@ fn run(options: Options) {
 
   var is_stdout_taken = false
   if options.out is some(out) {
-    svg = picture.draw(engine, timing, player_for(options))
+    svg = picture.draw(engine, timing, player)
     is_stdout_taken = save_picture(svg, out.path(), source)
   }
 
@@ -156,7 +165,8 @@ fn main() -> u8 {
   claim if result == bad_engine or result == bad_input { io.save_or_print never called }
 
   options = cli.read<Options>("cutaway") catch e { return cli.report(e) }
-  run(options) catch stop {
+  player = player_for(options) catch e { return cli.report(e) }
+  run(options, player) catch stop {
     return io.report(stop.exit_code, "cutaway: {system.unquoted_line(stop.message)}")
   }
 
