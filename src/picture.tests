@@ -34,3 +34,24 @@ test "a long name in capitals fits in the picture" {
   )
   expect name_size(name) * name_width <= room
 }
+
+table Letter | text: Str | width: F64 {
+  narrow     | "i"       | 0.343
+  small_m    | "m"       | 1.042
+  capital_w  | "W"       | 1.103
+  omega      | "Ω"       | 0.85
+  dash       | "—"       | 1.0
+  widest     | "Œ"       | 1.167
+}
+
+test "a name of any length fits, even if it's all one wide letter" (letter: Letter, more: u16) {
+  count = 1 + Int(more)
+  size = name_size(letter.text.repeat(count))
+  expect size > 0 and size * letter.width * F64(count) <= room
+}
+
+test "a name keeps its full size up to 40 letters, and then shrinks no more than it has to" {
+  count = each(1, 20, 40, 41, 86, 500)
+  size = name_size("Œ".repeat(count))
+  expect if count <= 40 { size == 30 } else { 0.95 * room < size * 1.167 * F64(count) <= room }
+}
