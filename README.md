@@ -42,6 +42,10 @@ Look at the engine from the front, with the crank held still. Angles are degrees
 straight up, and the crank turns clockwise. Numbers may have up to three decimals. Cylinders are
 numbered from 1 in the order of their lines. A `#` begins a comment, even in a name.
 
+- `name` is drawn whole, on one line, and gets smaller once it's over 40 characters. Each character
+  is allowed 1.2 times the font's size, which is enough for a W or an Œ in DejaVu Sans Bold. A long
+  name that's wider than that on average, such as a row of Щ or ‰, can still run off the edge. One of
+  several hundred characters is too small to read.
 - `angle` is where the cylinder points, and `crank` is where its crank pin points.
 - `rod` is the rod's length in mm. It has to be longer than half the stroke.
 - `row` is its place along the crank, from 1 at the front. It defaults to the cylinder's number.
@@ -122,6 +126,7 @@ These are only tested:
 - That `--still` and `--seconds` are refused without `-o`.
 - Which names `-o` takes, that it doesn't replace the description, and that the picture and the
   report each arrive whole. test/route_files.py tries links, pipes and redirections.
+- That the name fits in the picture, going by letter widths that were measured in Chromium.
 - The angle at which a rod is drawn, which has to bring its end onto the crank pin.
 - The report's firing table, shake, valve timing and chart, which test/read_report.py compares with
   a separate model. That includes which of 0° and 360° a valve gets when both would do, and which

@@ -20,6 +20,10 @@ const heading_height = 96.0
 const dials_x = width - margin - dial.size
 const dials_height = 2 * dial.size + gutter
 
+// In font sizes, for a wide font. A name may be all bold Ws, but a firing order is mostly digits.
+const widest_letter = 1.2
+const average_letter = 0.7
+
 pub fn draw(engine: Engine, timing: [CycleAngle], player: Player) -> Text {
   (slices, slices_height) = cutaway.draw(engine, timing, player, dials_x - gutter - margin)
   (footer, footer_height) = strip_and_diagram(engine, timing, player)
@@ -58,15 +62,19 @@ fn strip_and_diagram(engine: Engine, timing: [CycleAngle], player: Player) -> (H
 
 fn heading(engine: Engine, timing: [CycleAngle]) -> Html {
   order = "Firing order {report.summary(timing)}"
+  name_size = fitted(engine.name, 30, widest_letter)
+  order_size = fitted(order, 18, average_letter)
   """
-    <text x='{margin}' y='48' font-size='{fitted(engine.name, 30)}' font-weight='700'>{engine.name}</text>
-    <text x='{margin}' y='76' font-size='{fitted(order, 18)}' class='dim'>{order}</text>
+    <text x='{margin}' y='48' font-size='{name_size}' font-weight='700'>{engine.name}</text>
+    <text x='{margin}' y='76' font-size='{order_size}' class='dim'>{order}</text>
     """
 }
 
-// The font size at which a line fits across the picture, going by a wide font's average letter.
-fn fitted(line: Str, usual_size: F64) -> Text {
-  number(min(usual_size, (width - 2 * margin) / (0.7 * F64(line.char_count()))))
+// The font size at which a line fits across the picture. It's rounded down, since a very long line
+// would overrun by even a hundredth more.
+fn fitted(line: Str, usual_size: F64, letter_width: F64) -> Text {
+  largest = (width - 2 * margin) / (letter_width * F64(line.char_count()))
+  number(min(usual_size, (100 * largest).floor() / 100))
 }
 
 fn dials(engine: Engine, player: Player) -> Html {
