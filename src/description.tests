@@ -91,6 +91,12 @@ test "an order names each cylinder once" {
     == "1: the order has to name each cylinder once, as in 1-3-4-2"
 }
 
+test "a name line with nothing before its comment or its end is a mistake" {
+  line = each("name #3 test stand", "name", "name#3", "name \t", "name \u{a0}\u{200b} # hidden")
+  expect mistake_in("stroke 80\n{line}\ncylinder angle=0 crank=0 rod=140")
+    == "2: the name is missing (a # begins a comment)"
+}
+
 test "says what's wrong, and where" {
   expect mistake_in("") == "0: the stroke is missing"
   expect mistake_in("stroke 80") == "0: there are no cylinders"
