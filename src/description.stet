@@ -1,7 +1,9 @@
 // Reads the text in which a teacher describes an engine. README.md gives the format.
 import ./angles { Degrees, TurnAngle, within_turn }
 import ./cam { Advance, Cam, CardAngle, Lobe, Tenths }
-import ./engine { Amount, Cylinder, Engine, Number, Order, Row, are_apart, can_turn, first_repeat }
+import ./engine {
+  Amount, Cylinder, Engine, Name, Number, Order, Row, are_apart, can_turn, first_repeat,
+}
 
 // `line` is none if the mistake is in the description as a whole.
 pub data Mistake { line: Int?, message: Text }
@@ -11,7 +13,7 @@ data BadLine { message: Text }
 
 // What the lines so far have said.
 data Draft {
-  name: Text = "Engine",
+  name: Name = "Engine",
   stroke: Amount? = none,
   piston_mass: Amount = 500,
   rpm: Amount = 3000,

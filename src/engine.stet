@@ -7,6 +7,9 @@ import ./cam { Cam }
 pub type Amount = Number where it > 0
 pub type Number = Decimal(3)
 
+// It heads the report and the picture, so there has to be something to read.
+pub type Name = Text where not it.is_blank()
+
 // A place along the crank, counted from the front. The two cylinders of a V share one.
 pub type Row = Int where it >= 1
 
@@ -21,7 +24,7 @@ pub data Cylinder {
 pub type Order = List<List<Size>>
 
 pub data Engine {
-  name: Text,
+  name: Name,
   stroke: Amount,
   piston_mass: Amount,
   rpm: Amount,

@@ -30,7 +30,7 @@ test "the shortest and longest lengths that a description can give all make a li
   (stroke, rod) = each((1, 1), (1, most), (most, most), (most, most / 2 + 1))
   cylinder = Cylinder { angle: 0, crank: 0, rod: engine.Number.units(rod), row: 1 }
   motor = Engine {
-    name: "",
+    name: "E",
     stroke: engine.Number.units(stroke),
     piston_mass: 1,
     rpm: 1,

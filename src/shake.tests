@@ -85,7 +85,7 @@ test "the shake never goes past its peak, however close two spikes are" (
     Cylinder { angle: 0, crank: 0, rod, row: 1 },
     Cylinder { angle, crank: angles.within_turn(angle + offset), rod: other_rod, row: 2 },
   ]
-  engine = Engine { name: "", stroke: 80, piston_mass: 500, rpm: 3000, row_spacing: 90, cylinders }
+  engine = Engine { name: "E", stroke: 80, piston_mass: 500, rpm: 3000, row_spacing: 90, cylinders }
   model = Model(engine)
   peak = model.peak(part)
   for time in 87 * degree..93 * degree by 3 {
@@ -120,7 +120,7 @@ test "the shake is mass times acceleration, from watching the pistons move" (
     row: 1 + Int(each.row_beyond_1),
   })
 
-  engine = Engine { name: "", stroke: 80, piston_mass: 500, rpm: 3000, row_spacing: 4, cylinders }
+  engine = Engine { name: "E", stroke: 80, piston_mass: 500, rpm: 3000, row_spacing: 4, cylinders }
   rows = drawn.map(each => F64(each.row_beyond_1)).sorted_by(row => row)
   middle = (rows[0] + rows[rows.size - 1]) / 2
   now = (F64(time + first.angle - first.crank) / 1000).to_radians()
