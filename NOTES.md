@@ -46,6 +46,7 @@ None.
 - A spark stays on screen for about 30° after the top, so that it can be seen. The gas glows
   meanwhile. In the loop, the gas fades to the next stroke's color over a stroke's last 10°, except
   before the spark. An exhaust valve that's advanced far enough begins to open while the spark shows.
+- A name that's only spaces counts as missing, even if they're non-breaking or have no width.
 - Zeros after a number's last allowed decimal are ignored, so a cam may say 28.50 but not 28.55.
 - The report's valve timing is in degrees after a cylinder's own spark. A centerline is the middle
   of an opening, measured from the top at 360°, and lobe separation is the mean of the two. Overlap

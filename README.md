@@ -40,7 +40,8 @@ read, and with 3 if the output can't be written.
 
 Look at the engine from the front, with the crank held still. Angles are degrees clockwise from
 straight up, and the crank turns clockwise. Numbers may have up to three decimals. Cylinders are
-numbered from 1 in the order of their lines. A `#` begins a comment, even in a name.
+numbered from 1 in the order of their lines. A `#` begins a comment, even in a name, and a
+`name` line with nothing before its comment or its end is a mistake.
 
 - `name` is drawn whole, on one line, and gets smaller once it's over 40 characters. Each character
   is allowed 1.2 times the font's size, which is enough for a W or an Œ in DejaVu Sans Bold. A long

@@ -48,7 +48,7 @@ fn Draft.read_line(edit self, content: Str, line: Int) {
   @keywords.add(keyword)
 
   match keyword {
-    "name" => @name = value
+    "name" => @name = parse_name(value)
     "stroke" => @stroke = parse_amount(keyword, value)
     "piston" => @piston_mass = parse_amount(keyword, value)
     "rpm" => @rpm = parse_amount(keyword, value)
@@ -119,6 +119,10 @@ fn Draft.cam(self) -> Cam? {
       message: "this advance would leave the {open.valve} valve open at the spark",
     }
   }
+}
+
+fn parse_name(text: Str) -> Name {
+  Name.of(text) else fail BadLine { message: "the name is missing (a # begins a comment)" }
 }
 
 fn parse_order(text: Str, cylinder_count: Size) -> Order? {
