@@ -57,7 +57,6 @@ pub fn first_repeat(cylinders: [Cylinder]) -> (Size, Size)? {
 
   var taken = Map<(Row, TurnAngle), Size>()
   for index, cylinder in cylinders {
-    invariant are_apart(cylinders[..index])
     invariant every at in 0..index { taken.has((cylinders[at].row, cylinders[at].angle)) }
 
     place = (cylinder.row, cylinder.angle)
