@@ -44,6 +44,8 @@ Options is cli.Cli {
   engine as "ENGINE", out as "-o --out FILE", seconds as "--seconds N", still as "--still DEGREES"
 }
 
+type Seconds = Number where it > 0
+
 // A name with no dot is allowed too, for the sake of /dev/stdout and pipes.
 fn is_picture_name(path: Str) -> Bool {
   name = path.trim_chars("/").split('/').last() else path
@@ -85,8 +87,8 @@ fn parse_engine(bytes: [u8]) -> Engine {
 
 // These two options are text until here, so that a missing -o is reported whatever their values.
 fn player_for(options: Options) -> Player {
-  seconds = if options.seconds is some(text) { parse_number("--seconds", text) } else { 4 }
-  if seconds <= 0 { fail cli.invalid("cutaway", "--seconds: has to be above 0") }
+  seconds = Seconds.of(parse_number("--seconds", options.seconds else "4"))
+    else fail cli.invalid("cutaway", "--seconds: has to be above 0")
   if options.still is some(text) {
     degrees = parse_number("--still", text)
     return Player { start: angles.within_cycle(degrees.units), loop_seconds: none }
