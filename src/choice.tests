@@ -1,9 +1,9 @@
-import ./description
+import ./angles { Degrees }
+import ./engines { CylinderLine, engine_with }
 import ./models { DrawnCrank, all_timings, in_degrees, tops_of, variance_of_gaps }
 
-fn inline(cranks: [Int], order: Str) -> Engine {
-  cylinders = cranks.map(crank => "cylinder angle=0 crank={crank} rod=150").join("\n")
-  description.parse("stroke 80\norder {order}\n{cylinders}")
+fn inline(cranks: [Degrees], order: Str) -> Engine {
+  engine_with(cranks.map(crank => CylinderLine { crank }), settings: "order {order}")
 }
 
 fn order_of(timing: Timing) -> Order {
@@ -60,7 +60,7 @@ test "any order is used if it's among the most even, and else refused for the ri
   }
 
   text = order.map(step => step.map(cylinder => "{cylinder + 1}").join("+")).join("-")
-  motor = inline(entries.map(entry => entry.quarter * 90), text)
+  motor = inline(entries.map(entry => Degrees(entry.quarter * 90)), text)
   tops = in_degrees(entries.map(entry => (entries[0].quarter - entry.quarter).floor_mod(4) * 90))
   timings = all_timings(tops)
   best = timings.map(timing => variance_of_gaps(timing)).min()
@@ -75,11 +75,7 @@ test "any order is used if it's among the most even, and else refused for the ri
 }
 
 test "an order that's only a hair less even is refused" {
-  cylinders = ["0", "120", "240", "240.001", "120.001", "0.002"]
-    .map(crank => "cylinder angle=0 crank={crank} rod=150")
-    .join("\n")
-  expect choose(description.parse("stroke 80\norder 1-3-5-6-4-2\n{cylinders}")) succeeds
-  expect choose(description.parse("stroke 80\norder 1-4-5-6-3-2\n{cylinders}")) fails :less_even(
-    _, _,
-  )
+  cranks: List<Degrees> = [0, 120, 240, 240.001, 120.001, 0.002]
+  expect choose(inline(cranks, "1-3-5-6-4-2")) succeeds
+  expect choose(inline(cranks, "1-4-5-6-3-2")) fails :less_even(_, _)
 }

@@ -1,4 +1,6 @@
 import ./angles { TurnAngle, radians }
+import ./engine { Number }
+import ./engines { CylinderLine, engine_with }
 
 // How much longer than a 40 mm arm the rod is, in thousandths of a millimeter.
 type Spare = Int where 1 <= it <= 1_000_000
@@ -28,15 +30,6 @@ test "the acceleration is how the height bends" (spare: Spare, turned: TurnAngle
 test "the shortest and longest lengths that a description can give all make a linkage" {
   most = Int.max_value()
   (stroke, rod) = each((1, 1), (1, most), (most, most), (most, most / 2 + 1))
-  cylinder = Cylinder { angle: 0, crank: 0, rod: engine.Number.units(rod), row: 1 }
-  motor = Engine {
-    name: "E",
-    stroke: engine.Number.units(stroke),
-    piston_mass: 1,
-    rpm: 1,
-    row_spacing: 1,
-    cylinders: [cylinder],
-  }
-
-  expect in_millimeters(motor, cylinder).acceleration(90_000).is_finite()
+  engine = engine_with([CylinderLine { rod: Number.units(rod) }], Number.units(stroke))
+  expect in_millimeters(engine, engine.cylinders[0]).acceleration(90_000).is_finite()
 }

@@ -1,4 +1,4 @@
-import ./description
+import ./engines { CylinderLine, engine_with }
 import ./firing
 
 test "any engine can be drawn, at any speed" (engine: Engine, start: CycleAngle, seconds: u8?) {
@@ -12,7 +12,7 @@ test "any engine can be drawn, at any speed" (engine: Engine, start: CycleAngle,
 
 // Returns the font size at which the whole of this name is drawn.
 fn name_size(name: Str) -> F64 {
-  engine = description.parse("name {name}\nstroke 80\ncylinder angle=0 crank=0 rod=140")
+  engine = engine_with([CylinderLine { rod: 140 }], settings: "name {name}")
   svg = draw(engine, [0], Player { start: 0, loop_seconds: none })
   (_, some(rest)) = svg.cut_text("<text x='24' y='48' font-size='") else panic("there's no heading")
   (size, some(shown)) = rest.cut_text("' font-weight='700'>") else panic("the heading isn't bold")

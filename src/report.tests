@@ -1,5 +1,6 @@
+import ./angles { Degrees }
 import ./choice
-import ./description
+import ./engines { CylinderLine, engine_with }
 import ./models { DrawnCrank, card, tops_of }
 
 test "gaps that differ only by rounding are summed up" {
@@ -15,11 +16,14 @@ test "counts the ways to fire, as a power once there are too many to write" {
   expect others_section(tops, firing.most_even(tops), 0).starts_with("This crank allows {expected}")
 }
 
+fn chosen_with(tops: [TurnAngle], order: Str) -> List<CycleAngle> {
+  cylinders = tops.map(top => CylinderLine { angle: Degrees.units(top) })
+  choice.choose(engine_with(cylinders, settings: "order {order}"))
+}
+
 // Does as a teacher would with each just-as-even line: gives the order that it says, and then goes
 // on from that report.
 fn check_listed_orders(tops: [TurnAngle]) {
-  cylinders = tops.map(top => "cylinder angle={angles.Degrees.units(top)} crank=0 rod=9").join("\n")
-  text = "stroke 8\n{cylinders}\norder"
   var chosen = firing.most_even(tops)
   for _ in 0..2 {
     for line in others_section(tops, chosen, 20).lines() {
@@ -30,10 +34,10 @@ fn check_listed_orders(tops: [TurnAngle]) {
 
       (listed, hint) = tie.cut_text(" (use order ")
       (own_order, _) = listed.cut(',')
-      chosen = choice.choose(description.parse("{text} {own_order}"))
+      chosen = chosen_with(tops, own_order)
       if hint is some(order) {
         expect summary(chosen) != listed
-        chosen = choice.choose(description.parse("{text} {order.trim_suffix(")")}"))
+        chosen = chosen_with(tops, order.trim_suffix(")"))
       }
 
       expect summary(chosen) == listed

@@ -1,13 +1,9 @@
-import ./angles { TurnAngle }
+import ./angles { Degrees, TurnAngle }
 import ./description
 import ./engine { Number }
-
-const single: Str = embed "../examples/single.engine"
-const inline_three: Str = embed "../examples/inline-3.engine"
-const inline_four: Str = embed "../examples/inline-4.engine"
-const inline_six: Str = embed "../examples/inline-6.engine"
-const boxer: Str = embed "../examples/boxer-4.engine"
-const v8: Str = embed "../examples/v8.engine"
+import ./engines {
+  CylinderLine, boxer, engine_with, inline_four, inline_six, inline_three, thumper, v8,
+}
 
 fn peak_of(text: Str, part: Part = :whole) -> Peak {
   engine = description.parse(text)
@@ -22,10 +18,10 @@ fn swing(kilograms: F64, stroke_meters: F64) -> F64 {
 fn is_within(value: F64, expected: F64, margin: F64) -> Bool { (value - expected).abs() <= margin }
 
 test "a lone piston pulls the engine up at its top, by m r w^2 (1 + r/l)" {
-  engine = description.parse(single)
+  engine = description.parse(thumper)
   force = Model(engine).at(0).force
   expect is_within(force.y, swing(0.4, 0.08) * (1 + 40.0 / 140), 1e-6) and force.x == 0
-  expect Model(engine).one_piston() == force.y and peak_of(single).force == force.y
+  expect Model(engine).one_piston() == force.y and peak_of(thumper).force == force.y
 }
 
 test "an inline four is left with four times the secondary force" {
@@ -53,18 +49,19 @@ test "a cross-plane V8 rocks by the square root of 10, which counterweights canc
 }
 
 test "the spike from a very short rod isn't missed" {
-  text = "stroke 80\ncylinder angle=0 crank=0 rod=900\ncylinder angle=0 crank=0.1 rod=40.001"
+  engine = engine_with([CylinderLine { rod: 900 }, CylinderLine { crank: 0.1, rod: 40.001 }])
   spike = swing(0.5, 0.08) * 40 / (40.001 * 40.001 - 40 * 40).sqrt()
-  expect is_within(peak_of(text).force, spike, spike / 1000)
+  expect is_within(Model(engine).peak().force, spike, spike / 1000)
 }
 
 test "the peak beside two spikes that nearly cancel isn't missed" {
-  text = """
-    stroke 80
-    cylinder angle=0 crank=-0.111 rod=40.001
-    cylinder angle=180 crank=180.189 rod=40.001
-    """
-  expect is_within(peak_of(text).force, 155_373, 20)  // From test/textbook.py, in fine steps.
+  engine = engine_with([
+    CylinderLine { crank: -0.111, rod: 40.001 },
+    CylinderLine { angle: 180, crank: 180.189, rod: 40.001 },
+  ])
+
+  // From test/textbook.py, in fine steps.
+  expect is_within(Model(engine).peak().force, 155_373, 20)
 }
 
 // Each halving brings a rod closer to jamming the crank, from 33 mm to spare down to 0.001 mm.
@@ -78,14 +75,16 @@ test "the shake never goes past its peak, however close two spikes are" (
   offset: Offset,
   part: Part,
 ) {
-  angle = angles.within_turn(Int(eighths) * 45 * degree)
-  rod = Number.units(40_000 + (32_768 >> one))
-  other_rod = Number.units(40_000 + (32_768 >> other))
-  cylinders: List<Cylinder> = [
-    Cylinder { angle: 0, crank: 0, rod, row: 1 },
-    Cylinder { angle, crank: angles.within_turn(angle + offset), rod: other_rod, row: 2 },
+  angle = Int(eighths) * 45 * degree
+  cylinders = [
+    CylinderLine { rod: Number.units(40_000 + (32_768 >> one)) },
+    CylinderLine {
+      angle: Degrees.units(angle),
+      crank: Degrees.units(angle + offset),
+      rod: Number.units(40_000 + (32_768 >> other)),
+    },
   ]
-  engine = Engine { name: "E", stroke: 80, piston_mass: 500, rpm: 3000, row_spacing: 90, cylinders }
+  engine = engine_with(cylinders, settings: "spacing 90")
   model = Model(engine)
   peak = model.peak(part)
   for time in 87 * degree..93 * degree by 3 {
@@ -120,7 +119,8 @@ test "the shake is mass times acceleration, from watching the pistons move" (
     row: 1 + Int(each.row_beyond_1),
   })
 
-  engine = Engine { name: "E", stroke: 80, piston_mass: 500, rpm: 3000, row_spacing: 4, cylinders }
+  // These cylinders may be in the same place, which a description can't say.
+  engine = Engine { ..engine_with([CylinderLine {}], settings: "spacing 4"), cylinders }
   rows = drawn.map(each => F64(each.row_beyond_1)).sorted_by(row => row)
   middle = (rows[0] + rows[rows.size - 1]) / 2
   now = (F64(time + first.angle - first.crank) / 1000).to_radians()
