@@ -1,4 +1,4 @@
-// Engines for the tests to share: the examples, and a way to describe any other.
+// Engines for the tests to share: the examples, a few more, and a way to describe any other.
 import ./angles { Degrees }
 import ./description
 import ./engine { Amount, Engine, Row }
@@ -9,6 +9,18 @@ pub const inline_four: Str = embed "../examples/inline-4.engine"
 pub const inline_six: Str = embed "../examples/inline-6.engine"
 pub const boxer: Str = embed "../examples/boxer-4.engine"
 pub const v8: Str = embed "../examples/v8.engine"
+
+// The shortest of descriptions. It's two whole lines, so a test's own begin at line 3.
+pub const one_cylinder = "stroke 80\ncylinder angle=0 crank=0 rod=140\n"
+
+// Unlike the example, it leaves the order to the program.
+pub const four_without_order = """
+  stroke 86
+  cylinder angle=0 crank=0 rod=145
+  cylinder angle=0 crank=180 rod=145
+  cylinder angle=0 crank=180 rod=145
+  cylinder angle=0 crank=0 rod=145
+  """
 
 // A cylinder's line in a description. Without a `row`, it has one of its own.
 pub data CylinderLine {

@@ -1,5 +1,6 @@
 // These tests run the real main on a simulated machine.
 import server/scenarios { CommandResult, read_file, run_command, write_file }
+import ./engines { four_without_order, inline_three, one_cylinder, thumper, v8 }
 
 const v_twin = """
   name V-twin
@@ -29,13 +30,22 @@ const v_twin_report = """
   """
 
 fn with_tool(scene: fn()) {
-  scenarios.run(main, autostart: false, files: [("twin", v_twin)], scene)
+  scenarios.run(main, autostart: false, files: [("v_twin", v_twin)], scene)
+}
+
+// What a refused run leaves: one message, and no report.
+fn refusal(exit_code: Int, message: Str) -> CommandResult {
+  CommandResult { exit_code, stderr: "cutaway: {message}\n" }
+}
+
+fn is_wrong_option(run: CommandResult, mentioned: Str) -> Bool {
+  run.exit_code == 2 and run.stdout == "" and run.stderr.contains(mentioned)
 }
 
 test "reports on an engine from a file or from standard input" with scenarios {
   with_tool(() => {
     expected = CommandResult { stdout: v_twin_report }
-    expect run_command("twin") == expected
+    expect run_command("v_twin") == expected
     expect run_command("-", input: v_twin) == expected
   })
 }
@@ -43,34 +53,23 @@ test "reports on an engine from a file or from standard input" with scenarios {
 test "refuses a mistake with 1, and a file that can't be read with 2" with scenarios {
   with_tool(() => {
     expect run_command("-", input: "stroke 1\nstroke 2")
-      == CommandResult { exit_code: 1, stderr: "cutaway: line 2: stroke is given twice\n" }
-    expect run_command("x")
-      == CommandResult { exit_code: 2, stderr: "cutaway: \"x\": no such file or folder\n" }
+      == refusal(1, "line 2: stroke is given twice")
+    expect run_command("x") == refusal(2, "\"x\": no such file or folder")
   })
 }
 
 test "refuses a description that isn't text, or has no one line at fault" with scenarios {
   with_tool(() => {
     write_file("latin", concat([v_twin, "\n# 45", [0xb0]]))
-    expect run_command("latin")
-      == CommandResult { exit_code: 1, stderr: "cutaway: the file isn't UTF-8 text\n" }
-    expect run_command("-", input: "stroke 80")
-      == CommandResult { exit_code: 1, stderr: "cutaway: there are no cylinders\n" }
+    expect run_command("latin") == refusal(1, "the file isn't UTF-8 text")
+    expect run_command("-", input: "stroke 80") == refusal(1, "there are no cylinders")
   })
 }
-
-const inline_four = """
-  stroke 86
-  cylinder angle=0 crank=0 rod=145
-  cylinder angle=0 crank=180 rod=145
-  cylinder angle=0 crank=180 rod=145
-  cylinder angle=0 crank=0 rod=145
-  """
 
 test "lists as many other orders as it's asked for, with the ties first" with scenarios {
   with_tool(() => {
     count = each(0, 1, 3, 7, 100)
-    report = run_command("- --others {count}", input: inline_four).stdout
+    report = run_command("- --others {count}", input: four_without_order).stdout
     expect report.count("Just as even") == min(count, 1)
     expect report.count("Just as even") + report.count("Less even") == min(count, 7)
   })
@@ -78,26 +77,27 @@ test "lists as many other orders as it's asked for, with the ties first" with sc
 
 test "takes an order that's as even as any, and explains why it refuses another" with scenarios {
   with_tool(() => {
-    expect run_command("-", input: "{inline_four}\norder 1-3-4-2").stdout.contains("order 1-3-4-2,")
-    expect run_command("-", input: "{inline_four}\norder 1-4-2-3") == CommandResult {
-      exit_code: 1,
-      stderr: "cutaway: this crank can't fire in that order. Try 1-2-4-3, evenly every 180°\n",
-    }
+    expect run_command("-", input: "{four_without_order}\norder 1-3-4-2").stdout
+      .contains("order 1-3-4-2,")
+    expect run_command("-", input: "{four_without_order}\norder 1-4-2-3")
+      == refusal(1, "this crank can't fire in that order. Try 1-2-4-3, evenly every 180°")
 
-    expect run_command("-", input: "{inline_four}\norder 1+4-2+3").stderr
-      == "cutaway: 1+4-2+3, with gaps of 0° 540° 0° 180°, is less even than 1-2-4-3, evenly every 180°\n"
+    expect run_command("-", input: "{four_without_order}\norder 1+4-2+3") == refusal(
+      1,
+      "1+4-2+3, with gaps of 0° 540° 0° 180°, is less even than 1-2-4-3, evenly every 180°",
+    )
   })
 }
 
 test "a 180° twin's report says which order gets its other timing" with scenarios {
   with_tool(() => {
-    twin = "{single}cylinder angle=0 crank=180 rod=140\n"
-    report = run_command("-", input: twin).stdout
+    twin_180 = "{one_cylinder}cylinder angle=0 crank=180 rod=140\n"
+    report = run_command("-", input: twin_180).stdout
     expect report.contains("\nFiring order 1-2, with gaps of 540° 180°\n")
     expect report.contains("\n  Just as even: 1-2, with gaps of 180° 540° (use order 2-1)\n")
-    expect run_command("-", input: "{twin}order 1-2").stdout == report
+    expect run_command("-", input: "{twin_180}order 1-2").stdout == report
 
-    other = run_command("- -o Twin.v2.SVG --still 180", input: "{twin}order 2-1").stdout
+    other = run_command("- -o Twin.v2.SVG --still 180", input: "{twin_180}order 2-1").stdout
     expect other.contains("\nFiring order 1-2, with gaps of 180° 540°\n")
     expect other.contains("\n  Just as even: 1-2, with gaps of 540° 180°\n")
   })
@@ -105,24 +105,25 @@ test "a 180° twin's report says which order gets its other timing" with scenari
 
 test "no two of the listed orders read the same" with scenarios {
   with_tool(() => {
-    listed =
-      run_command("-", input: inline_four).stdout.lines().filter(line => line.contains("even:"))
+    listed = run_command("-", input: four_without_order).stdout
+      .lines()
+      .filter(line => line.contains("even:"))
     expect Set.of(listed.map(line => "{line}")).size == 7
   })
 }
 
 test "saves a looping picture, or a still one, and prints the same report" with scenarios {
   with_tool(() => {
-    expect run_command("twin -o loop.svg --seconds 10") == CommandResult { stdout: v_twin_report }
+    expect run_command("v_twin -o loop.svg --seconds 10") == CommandResult { stdout: v_twin_report }
     expect read_file("loop.svg") is some(svg) and svg.contains("dur='10s' repeatCount='indefinite'")
-    expect run_command("twin -o still.svg --still -30").exit_code == 0
+    expect run_command("v_twin -o still.svg --still -30").exit_code == 0
     expect read_file("still.svg") is some(svg) and not svg.contains("<animate")
   })
 }
 
 test "an engine's name can't add markup to the picture" with scenarios {
   with_tool(() => {
-    _ = run_command("- -o out.svg", input: "name <script>&\n{inline_four}")
+    _ = run_command("- -o out.svg", input: "name <script>&\n{four_without_order}")
     expect read_file("out.svg") is some(svg) and svg.contains("<title>&lt;script&gt;&amp;</title>")
     expect read_file("out.svg") is some(svg) and not svg.contains("<script")
   })
@@ -130,7 +131,7 @@ test "an engine's name can't add markup to the picture" with scenarios {
 
 test "an engine's name can't send commands to the terminal" with scenarios {
   with_tool(() => {
-    report = run_command("-", input: "name a\u{1b}[2Jb\n{inline_four}").stdout
+    report = run_command("-", input: "name a\u{1b}[2Jb\n{four_without_order}").stdout
     expect report.contains("[2Jb, 4 cylinders") and not report.contains("\u{1b}")
   })
 }
@@ -141,50 +142,40 @@ test "nothing is drawn for a bad engine or option, or over the description" with
       "- -o out.svg",
       input: "stroke 400\ncylinder angle=0 crank=0 rod=9",
     ).exit_code == 1
-    expect run_command("- -o out.svg", input: "{inline_four}\norder 1+4-2+3").exit_code == 1
-    expect run_command("twin -o out.svg --seconds 0").exit_code == 2
+    expect run_command("- -o out.svg", input: "{four_without_order}\norder 1+4-2+3").exit_code == 1
+    expect run_command("v_twin -o out.svg --seconds 0").exit_code == 2
     expect read_file("out.svg") is none
-    expect run_command("twin -o twin").exit_code == 2 and read_file("twin") == v_twin
-    expect run_command("twin -o missing/out.svg").exit_code == 3
+    expect run_command("v_twin -o v_twin").exit_code == 2 and read_file("v_twin") == v_twin
+    expect run_command("v_twin -o missing/out.svg").exit_code == 3
   })
 }
 
 test "a description that comes by standard input isn't replaced by its picture" with scenarios {
   with_tool(() => {
-    expect run_command("- -o twin", input: v_twin) == CommandResult {
-      exit_code: 2,
-      stderr: "cutaway: the picture would replace the description\n",
-    }
+    expect run_command("- -o v_twin", input: v_twin)
+      == refusal(2, "the picture would replace the description")
 
-    expect read_file("twin") == v_twin
+    expect read_file("v_twin") == v_twin
   })
 }
 
 test "a description isn't replaced even if it's named like a picture" with scenarios {
   with_tool(() => {
-    write_file("twin.svg", v_twin)
-    expect run_command("{each("twin.svg", "-")} -o twin.svg", input: v_twin) == CommandResult {
-      exit_code: 2,
-      stderr: "cutaway: the picture would replace the description\n",
-    }
+    write_file("v_twin.svg", v_twin)
+    expect run_command("{each("v_twin.svg", "-")} -o v_twin.svg", input: v_twin)
+      == refusal(2, "the picture would replace the description")
 
-    expect read_file("twin.svg") == v_twin
+    expect read_file("v_twin.svg") == v_twin
   })
-}
-
-const single = "stroke 80\ncylinder angle=0 crank=0 rod=140\n"
-
-fn is_wrong_option(run: CommandResult, mentioned: Str) -> Bool {
-  run.exit_code == 2 and run.stdout == "" and run.stderr.contains(mentioned)
 }
 
 test "the picture isn't saved over another description, or as a PNG" with scenarios {
   with_tool(() => {
-    write_file("single.engine", single)
-    write_file("twin.engine", v_twin)
-    expect is_wrong_option(run_command("single.engine -o twin.engine"), ".svg")
-    expect read_file("twin.engine") == v_twin
-    expect is_wrong_option(run_command("- -o handout.png", input: single), ".svg")
+    write_file("single.engine", one_cylinder)
+    write_file("v_twin.engine", v_twin)
+    expect is_wrong_option(run_command("single.engine -o v_twin.engine"), ".svg")
+    expect read_file("v_twin.engine") == v_twin
+    expect is_wrong_option(run_command("- -o handout.png", input: one_cylinder), ".svg")
     expect read_file("handout.png") is none
   })
 }
@@ -225,9 +216,9 @@ test "a picture only goes in a file that ends in .svg, or has no dot in its name
   with_tool(() => {
     path = "{folder.path}{stem.text}{ending?.text else ""}"
     write_file("{folder.path}neighbor", "")
-    if is_there { write_file(path, single) }
+    if is_there { write_file(path, one_cylinder) }
     before = read_file(path)
-    run = run_command("twin -o {path}")
+    run = run_command("v_twin -o {path}")
     is_allowed = ending?.is_picture else (stem is :plain | :svg)
     if is_allowed {
       expect run == CommandResult { stdout: v_twin_report }
@@ -241,7 +232,7 @@ test "a picture only goes in a file that ends in .svg, or has no dot in its name
 test "a still or a speed without -o is a wrong option" with scenarios {
   with_tool(() => {
     option = each("--still 90", "--seconds 12", "--seconds 4")
-    expect is_wrong_option(run_command("- {option}", input: single), " -o")
+    expect is_wrong_option(run_command("- {option}", input: one_cylinder), " -o")
   })
 }
 
@@ -260,7 +251,7 @@ test "a run that's told how to draw either saves a picture or says why not" (
   has_out: Bool,
 ) with scenarios {
   with_tool(() => {
-    var command = "twin"
+    var command = "v_twin"
     if still is some(value) { command.add(" --still {value.text}") }
     if seconds is some(value) { command.add(" --seconds {value.text}") }
     if has_out { command.add(" -o out.svg") }
@@ -287,10 +278,8 @@ test "a cylinder whose line was pasted twice is refused" with scenarios {
       cylinder angle=22.5 crank=0 rod=189 row=1
       cylinder angle=22.5 crank=0 rod=189 row=1
       """
-    expect run_command(each("-", "- -o out.svg"), input: pasted) == CommandResult {
-      exit_code: 1,
-      stderr: "cutaway: line 5: cylinder 3 is in the same place as cylinder 2\n",
-    }
+    expect run_command(each("-", "- -o out.svg"), input: pasted)
+      == refusal(1, "line 5: cylinder 3 is in the same place as cylinder 2")
 
     expect read_file("out.svg") is none
   })
@@ -298,17 +287,12 @@ test "a cylinder whose line was pasted twice is refused" with scenarios {
 
 test "refuses a cam that's out of range, or has only one line" with scenarios {
   with_tool(() => {
-    expect run_command(
-      "-",
-      input: single + "intake opens=10 closes=135.1\nexhaust opens=50 closes=10\n",
-    )
-      == CommandResult {
-        exit_code: 1,
-        stderr: "cutaway: line 3: closes has to be degrees from -45 to 135, with at most one decimal\n",
-      }
+    too_late = "intake opens=10 closes=135.1\nexhaust opens=50 closes=10\n"
+    expect run_command("-", input: one_cylinder + too_late)
+      == refusal(1, "line 3: closes has to be degrees from -45 to 135, with at most one decimal")
 
-    expect run_command("-", input: single + "intake opens=10 closes=50\n")
-      == CommandResult { exit_code: 1, stderr: "cutaway: the cam's exhaust line is missing\n" }
+    expect run_command("-", input: one_cylinder + "intake opens=10 closes=50\n")
+      == refusal(1, "the cam's exhaust line is missing")
   })
 }
 
@@ -317,17 +301,16 @@ test "refuses an advance that's out of range, is repeated or has no cam" with sc
     cam = "intake opens=10 closes=50\nexhaust opens=50 closes=10\n"
     for (description, message) in [
       (
-        "{single}{cam}advance -60.1\n",
+        "{one_cylinder}{cam}advance -60.1\n",
         "line 5: advance has to be degrees from -60 to 60, with at most one decimal",
       ),
-      ("advance 4\n{single}{cam}advance 4\n", "line 6: advance is given twice"),
+      ("advance 4\n{one_cylinder}{cam}advance 4\n", "line 6: advance is given twice"),
       (
-        "{single}advance 4\n",
+        "{one_cylinder}advance 4\n",
         "line 3: advance needs a cam, with an intake line and an exhaust line",
       ),
     ] {
-      expect run_command("-", input: description)
-        == CommandResult { exit_code: 1, stderr: "cutaway: {message}\n" }
+      expect run_command("-", input: description) == refusal(1, message)
     }
   })
 }
@@ -353,48 +336,24 @@ test "a cam adds its sections after the shake, and changes nothing before them" 
   })
 }
 
-const v8 = """
-  name Cross-plane V8
-  stroke 88
-  piston 700
-  spacing 112
-  order 1-8-4-3-6-5-7-2
-  cylinder angle=45 crank=0 rod=145 row=1
-  cylinder angle=-45 crank=0 rod=145 row=1
-  cylinder angle=45 crank=90 rod=145 row=2
-  cylinder angle=-45 crank=90 rod=145 row=2
-  cylinder angle=45 crank=270 rod=145 row=3
-  cylinder angle=-45 crank=270 rod=145 row=3
-  cylinder angle=45 crank=180 rod=145 row=4
-  cylinder angle=-45 crank=180 rod=145 row=4
-  """
+// Returns what a cam's lines add to the report, which has to be unchanged until then.
+fn cam_report_for(engine: Str, cam_lines: Str) -> Text {
+  plain = run_command("-", input: engine).stdout
+  with_cam = run_command("-", input: "{engine}\n{cam_lines}")
+  expect with_cam.exit_code == 0 and with_cam.stderr == ""
+  expect run_command("-", input: "{cam_lines}\n{engine}") == with_cam
+  with_cam.stdout.strip_prefix("{plain}\n") else panic("the cam changed the rest of the report")
+}
 
-const inline_three = """
-  name Inline three
-  stroke 82
-  piston 400
-  spacing 80
-  cylinder angle=0 crank=0 rod=137
-  cylinder angle=0 crank=240 rod=137
-  cylinder angle=0 crank=120 rod=137
-  """
-
-const thumper = """
-  name Thumper
-  stroke 80
-  piston 400
-  cylinder angle=0 crank=0 rod=140
-  """
-
-fn chart_for(description: Str) -> Text {
-  (_, chart) = run_command("-", input: description).stdout.cut_text("\n\nSet the valves")
-  "Set the valves{chart else panic("the report has no chart")}"
+fn chart_in(cam_report: Str) -> Text {
+  (_, chart) = cam_report.cut_text("\n\n")
+  chart else panic("the report has no chart")
 }
 
 test "the chart follows the chosen order" with scenarios {
   with_tool(() => {
-    description = "{v8}\nintake opens=28 closes=72\nexhaust opens=78 closes=30"
-    expect chart_for(description) == """
+    cam = "intake opens=28 closes=72\nexhaust opens=78 closes=30"
+    expect chart_in(cam_report_for(v8, cam)) == """
       Set the valves in 2 stops
         At 0°, as 1 fires: intake 1 2 5 7, exhaust 1 3 4 8
         At 360°, as 6 fires: intake 3 4 6 8, exhaust 2 5 6 7
@@ -405,8 +364,8 @@ test "the chart follows the chosen order" with scenarios {
 
 test "a valve that's near open at both main stops is set at its own spark" with scenarios {
   with_tool(() => {
-    description = "{v8}\nintake opens=45.1 closes=80\nexhaust opens=85 closes=45"
-    expect chart_for(description) == """
+    cam = "intake opens=45.1 closes=80\nexhaust opens=85 closes=45"
+    expect chart_in(cam_report_for(v8, cam)) == """
       Set the valves in 4 stops
         At 0°, as 1 fires: intake 1 2 7, exhaust 1 3 4 8
         At 90°, as 8 fires: intake 8, exhaust none
@@ -419,12 +378,8 @@ test "a valve that's near open at both main stops is set at its own spark" with 
 
 test "a stop names no cylinder if none fires then" with scenarios {
   with_tool(() => {
-    description = """
-      {inline_three}
-      exhaust closes=-19 opens=28.5
-      intake closes=25 opens=-16
-      """
-    expect chart_for(description) == """
+    cam = "exhaust closes=-19 opens=28.5\nintake closes=25 opens=-16"
+    expect chart_in(cam_report_for(inline_three, cam)) == """
       Set the valves in 2 stops
         At 0°, as 1 fires: intake 1 2, exhaust 1 3
         At 360°: intake 3, exhaust 2
@@ -435,12 +390,8 @@ test "a stop names no cylinder if none fires then" with scenarios {
 
 test "a stop with nothing to set is left out" with scenarios {
   with_tool(() => {
-    description = """
-      {thumper}
-      intake opens=-45 closes=135
-      exhaust opens=135 closes=-45
-      """
-    expect chart_for(description) == """
+    cam = "intake opens=-45 closes=135\nexhaust opens=135 closes=-45"
+    expect chart_in(cam_report_for(thumper, cam)) == """
       Set the valves in 1 stop
         At 0°, as 1 fires: intake 1, exhaust 1
 
@@ -450,30 +401,21 @@ test "a stop with nothing to set is left out" with scenarios {
 
 test "a stop names all the cylinders that fire then" with scenarios {
   with_tool(() => {
-    description = """
+    engine = """
       stroke 80
       order 1+2-3
       cylinder angle=0 crank=0 rod=140
       cylinder angle=0 crank=0 rod=140
       cylinder angle=0 crank=0 rod=140
-      intake opens=0 closes=0
-      exhaust opens=0 closes=0
       """
-    expect chart_for(description) == """
+    cam = "intake opens=0 closes=0\nexhaust opens=0 closes=0"
+    expect chart_in(cam_report_for(engine, cam)) == """
       Set the valves in 2 stops
         At 0°, as 1+2 fire: intake 1 2, exhaust 1 2
         At 360°, as 3 fires: intake 3, exhaust 3
 
       """
   })
-}
-
-// Returns what a cam's lines add to the report, which has to be unchanged until then.
-fn cam_report_for(engine: Str, cam_lines: Str) -> Text {
-  plain = run_command("-", input: engine).stdout
-  with_cam = run_command("-", input: "{cam_lines}\n{engine}")
-  expect with_cam.exit_code == 0 and with_cam.stderr == ""
-  with_cam.stdout.strip_prefix("{plain}\n") else panic("the cam changed the rest of the report")
 }
 
 test "the valve timing and the chart are those of the cam as installed" with scenarios {
