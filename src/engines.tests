@@ -22,6 +22,34 @@ pub const four_without_order = """
   cylinder angle=0 crank=0 rod=145
   """
 
+// Its numbers are rounder than the example's.
+pub const v_twin = """
+  name V-twin
+  stroke 100
+  cylinder angle=-22.5 crank=0 rod=190 row=1
+  cylinder angle=22.5 crank=0 rod=190 row=1
+  """
+
+pub const v_twin_report = """
+  V-twin, 2 cylinders
+
+  Firing order 1-2, with gaps of 405° 315°
+      cylinder    fires at  then waits
+             1          0°        405°
+             2        405°        315°
+
+  This crank allows 2 ways to fire.
+    Less even:    1-2, with gaps of 45° 675°
+
+  Leftover shake at 3,000 rpm, where one piston alone pulls 3,116.7 N
+                                force, N rocking, Nm
+    all together                 5,075.4         0.0
+    once a turn (primary)        4,212.1         0.0
+    twice a turn and faster        863.3         0.0
+    all, with counterweights     2,608.0         0.0
+
+  """
+
 // A cylinder's line in a description. Without a `row`, it has one of its own.
 pub data CylinderLine {
   angle: Degrees = 0,
