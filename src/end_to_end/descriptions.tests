@@ -27,6 +27,21 @@ test "refuses a description that isn't text, or has no one line at fault" with s
   })
 }
 
+test "a rod that's too short is refused at its own line, though the stroke comes later"
+    with scenarios {
+  with_tool(() => {
+    description = """
+      cylinder angle=0 crank=0 rod=140
+      cylinder angle=0 crank=180 rod=40
+      stroke 80
+      """
+    expect run_command("-", input: description) == refusal(
+      1,
+      "line 2: the rod has to be longer than half the stroke, or the crank can't turn",
+    )
+  })
+}
+
 test "a cylinder whose line was pasted twice is refused" with scenarios {
   with_tool(() => {
     pasted = """

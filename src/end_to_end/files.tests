@@ -28,11 +28,10 @@ test "a description that comes by standard input isn't replaced by its picture" 
 
 test "a description isn't replaced even if it's named like a picture" with scenarios {
   with_tool(() => {
-    write_file("v_twin.svg", v_twin)
-    expect run_command("{each("v_twin.svg", "-")} -o v_twin.svg", input: v_twin)
+    write_file("single.svg", one_cylinder)
+    expect run_command("{each("single.svg", "-")} -o single.svg", input: one_cylinder)
       == refusal(2, "the picture would replace the description")
-
-    expect read_file("v_twin.svg") == v_twin
+    expect read_file("single.svg") == one_cylinder
   })
 }
 

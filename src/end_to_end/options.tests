@@ -1,7 +1,7 @@
 // The options that say how to draw the picture.
 import server/scenarios { CommandResult, read_file, run_command }
 import ../engines { one_cylinder, v_twin_report }
-import ../main { is_wrong_option, with_tool }
+import ../main { is_wrong_option, refusal, with_tool }
 
 test "saves a looping picture, or a still one, and prints the same report" with scenarios {
   with_tool(() => {
@@ -49,5 +49,13 @@ test "a run that's told how to draw either saves a picture or says why not" (
     }
 
     expect (read_file("out.svg") is not none) == (has_out and run.exit_code == 0)
+  })
+}
+
+test "a wrong option is reported before a mistake in the description" with scenarios {
+  with_tool(() => {
+    expect run_command("- -o out.svg --still 90 --seconds 0", input: "stroke 80\n")
+      == refusal(2, "--seconds: has to be above 0 (see --help)")
+    expect read_file("out.svg") is none
   })
 }

@@ -174,6 +174,57 @@ test "a stop names all the cylinders that fire then" with scenarios {
   })
 }
 
+test "an exhaust that's advanced right up to the spark is set at a bottom" with scenarios {
+  with_tool(() => {
+    description = """
+      stroke 80
+      piston 450
+      rpm 3000
+      spacing 100
+      advance 45
+      intake opens=135 closes=135
+      exhaust opens=135 closes=135
+      cylinder angle=0 crank=0 rod=140 row=1
+      """
+    report = """
+      Engine, 1 cylinder
+
+      Firing order 1, evenly every 720°
+          cylinder    fires at  then waits
+                 1          0°        720°
+
+      This crank allows no other order.
+
+      Leftover shake at 3,000 rpm, where one piston alone pulls 2,284.1 N
+                                    force, N rocking, Nm
+        all together                 2,284.1         0.0
+        once a turn (primary)        1,776.5         0.0
+        twice a turn and faster        529.7         0.0
+        all, with counterweights     1,395.8         0.0
+
+      Valve timing, in degrees after a cylinder's own spark
+        Cam advanced 45°
+        Intake opens at 180° and closes at 630°: duration 450°, centerline 45° after top
+        Exhaust opens at 0° and closes at 450°: duration 450°, centerline 135° before top
+        Overlap 270°, lobe separation 90°
+
+      Set the valves in 2 stops
+        At 0°, as 1 fires: intake 1, exhaust none
+        At 540°: intake none, exhaust 1
+
+      """
+    expect run_command("-", input: description) == CommandResult { stdout: report }
+  })
+}
+
+test "refuses an advance that would open the exhaust before the spark" with scenarios {
+  with_tool(() => {
+    cam = "advance 45.1\nintake opens=135 closes=135\nexhaust opens=135 closes=135\n"
+    expect run_command("-", input: one_cylinder + cam)
+      == refusal(1, "line 3: this advance would leave the exhaust valve open at the spark")
+  })
+}
+
 test "refuses a cam that's out of range, or has only one line" with scenarios {
   with_tool(() => {
     too_late = "intake opens=10 closes=135.1\nexhaust opens=50 closes=10\n"
