@@ -1,13 +1,12 @@
-// The cutaway command. Only this module reads or writes anything.
+// The cutaway command. Only this module reads or writes files and streams.
 import cli
 import io
 import system
 import unix { Stderr }
-import ./angles
-import ./animation { Player }
 import ./choice
 import ./description
-import ./engine { Engine, Number, are_apart }
+import ./engine { Engine, are_apart }
+import ./options { Request }
 import ./picture
 import ./report
 
@@ -26,31 +25,6 @@ claim never uses files except [files.read, io.save_or_print]
 claim before report.heading(engine) { are_apart(engine.cylinders) }
 claim before report.shake_section(engine) { are_apart(engine.cylinders) }
 claim before picture.draw(engine, _, _) { are_apart(engine.cylinders) }
-
-// Finds an engine's most even firing order, adds up its shake, and draws it running.
-data Options {
-  engine: cli.FileOrDash,  // the engine's description, or - for standard input
-  out: cli.File?,          // save the picture here, as in v8.svg
-  seconds: Text?,          // how long the picture takes for two turns of the crank (4 by default)
-  still: Text?,            // draw one frame, this many degrees after cylinder 1 fires
-  others: Size = 7,        // how many other firing orders to list
-}
-  where out is not some(file) or is_picture_name(file.text()),
-    "the name after -o has to end in .svg",
-    out is not none or (seconds is none and still is none),
-    "--still and --seconds need -o, or nothing is drawn"
-
-Options is cli.Cli {
-  engine as "ENGINE", out as "-o --out FILE", seconds as "--seconds N", still as "--still DEGREES"
-}
-
-type Seconds = Number where it > 0
-
-// A name with no dot is allowed too, for the sake of /dev/stdout and pipes.
-fn is_picture_name(path: Str) -> Bool {
-  name = path.trim_chars("/").split('/').last() else path
-  not name.has('.') or name.lower_ascii().ends_with(".svg")
-}
 
 // Why a run ended early.
 data Stop { exit_code: u8, message: Text }
@@ -83,23 +57,6 @@ fn parse_engine(bytes: [u8]) -> Engine {
     place = if mistake.line is some(line) { "line {line}: " } else { "" }
     fail Stop { exit_code: bad_engine, message: place + mistake.message }
   }
-}
-
-// These two options are text until here, so that a missing -o is reported whatever their values.
-fn player_for(options: Options) -> Player {
-  seconds = Seconds.of(parse_number("--seconds", options.seconds else "4"))
-    else fail cli.invalid("cutaway", "--seconds: has to be above 0")
-  if options.still is some(text) {
-    degrees = parse_number("--still", text)
-    return Player { start: angles.within_cycle(degrees.units), loop_seconds: none }
-  }
-
-  Player { start: 0, loop_seconds: F64(seconds) }
-}
-
-fn parse_number(option: Literal, text: Str) -> Number {
-  Number.read(text)
-    else fail cli.invalid("cutaway", "{option} has to be a number with at most 3 decimal places")
 }
 
 // A terminal or /dev/null doesn't count, since it can take the report as well.
@@ -135,23 +92,23 @@ fn print_report(text: Str, is_stdout_taken: Bool) {
   }
 }
 
-fn run(options: Options, player: Player) {
-  source = read_source(options.engine.path())
+fn run(request: Request) {
+  source = read_source(request.description)
   engine = parse_engine(source.bytes)
   timing = choice.choose(engine) catch refusal {
     fail Stop { exit_code: bad_engine, message: report.refusal_text(refusal) }
   }
 
   var is_stdout_taken = false
-  if options.out is some(out) {
-    svg = picture.draw(engine, timing, player)
-    is_stdout_taken = save_picture(svg, out.path(), source)
+  if request.picture is some(wanted) {
+    svg = picture.draw(engine, timing, wanted.player)
+    is_stdout_taken = save_picture(svg, wanted.out, source)
   }
 
   var sections: List<Text> = [
     report.heading(engine),
     report.firing_section(timing),
-    report.others_section(engine.tops(), timing, options.others),
+    report.others_section(engine.tops(), timing, request.others),
     report.shake_section(engine),
   ]
   if engine.cam is some(cam) {
@@ -166,9 +123,8 @@ fn main() -> u8 {
   // A run that's refused makes no file and changes none.
   claim if result == bad_engine or result == bad_input { io.save_or_print never called }
 
-  options = cli.read<Options>("cutaway") catch e { return cli.report(e) }
-  player = player_for(options) catch e { return cli.report(e) }
-  run(options, player) catch stop {
+  request = options.read_request() catch e { return cli.report(e) }
+  run(request) catch stop {
     return io.report(stop.exit_code, "cutaway: {system.unquoted_line(stop.message)}")
   }
 

@@ -12,6 +12,15 @@ test "saves a looping picture, or a still one, and prints the same report" with 
   })
 }
 
+test "two turns take 4 seconds by default, as the help says" with scenarios {
+  with_tool(() => {
+    expect run_command("--help").stdout.contains(" for two turns of the crank (4 by default)\n")
+    expect run_command("v_twin -o default.svg").exit_code == 0
+    expect run_command("v_twin -o four.svg --seconds 4").exit_code == 0
+    expect read_file("default.svg") is some(svg) and read_file("four.svg") == svg
+  })
+}
+
 test "a still or a speed without -o is a wrong option" with scenarios {
   with_tool(() => {
     option = each("--still 90", "--seconds 12", "--seconds 4")
