@@ -1,4 +1,4 @@
-// The cutaway command. Only this module reads or writes files and streams.
+// The cutaway command. Apart from the command line, only this module reads or writes anything.
 import cli
 import io
 import system
@@ -6,6 +6,7 @@ import unix { Stderr }
 import ./choice
 import ./description
 import ./engine { Engine, are_apart }
+import ./firing { Timing }
 import ./options { Request }
 import ./picture
 import ./report
@@ -30,7 +31,8 @@ claim before picture.draw(engine, _, _) { are_apart(engine.cylinders) }
 data Stop { exit_code: u8, message: Text }
 
 const bad_engine: u8 = 1
-const bad_input: u8 = 2
+const unreadable_file: u8 = 2
+const wrong_option: u8 = 2  // as cli.report returns
 const lost_output: u8 = 3
 
 // A description as it was read. It has no path if it came by standard input.
@@ -38,7 +40,7 @@ data Source { path: Path?, bytes: List<u8> }
 
 fn read_source(path: Path?) -> Source {
   bytes = io.reader_or_stdin(path).read_all() catch e {
-    fail Stop { exit_code: bad_input, message: "{e}" }
+    fail Stop { exit_code: unreadable_file, message: "{e}" }
   }
 
   Source { path, bytes }
@@ -59,6 +61,12 @@ fn parse_engine(bytes: [u8]) -> Engine {
   }
 }
 
+fn choose_timing(engine: Engine) -> Timing {
+  choice.choose(engine) catch refusal {
+    fail Stop { exit_code: bad_engine, message: report.refusal_text(refusal) }
+  }
+}
+
 // A terminal or /dev/null doesn't count, since it can take the report as well.
 fn is_standard_output(file: Path) -> Bool {
   stat = io.stat(file) else return false
@@ -69,7 +77,7 @@ fn is_standard_output(file: Path) -> Bool {
 fn save_picture(svg: Str, out: Path, source: Source) -> Bool {
   {
     if source.is_kept_in(out) {
-      fail Stop { exit_code: bad_input, message: "the picture would replace the description" }
+      fail Stop { exit_code: wrong_option, message: "the picture would replace the description" }
     }
 
     is_printed = is_standard_output(out)
@@ -95,33 +103,19 @@ fn print_report(text: Str, is_stdout_taken: Bool) {
 fn run(request: Request) {
   source = read_source(request.description)
   engine = parse_engine(source.bytes)
-  timing = choice.choose(engine) catch refusal {
-    fail Stop { exit_code: bad_engine, message: report.refusal_text(refusal) }
-  }
-
+  timing = choose_timing(engine)
   var is_stdout_taken = false
   if request.picture is some(wanted) {
     svg = picture.draw(engine, timing, wanted.player)
     is_stdout_taken = save_picture(svg, wanted.out, source)
   }
 
-  var sections: List<Text> = [
-    report.heading(engine),
-    report.firing_section(timing),
-    report.others_section(engine.tops(), timing, request.others),
-    report.shake_section(engine),
-  ]
-  if engine.cam is some(cam) {
-    sections.push(report.cam_section(cam))
-    sections.push(report.chart_section(cam, timing))
-  }
-
-  print_report(sections.join("\n"), is_stdout_taken)
+  print_report(report.write(engine, timing, request.others), is_stdout_taken)
 }
 
 fn main() -> u8 {
   // A run that's refused makes no file and changes none.
-  claim if result == bad_engine or result == bad_input { io.save_or_print never called }
+  claim if result == 1 or result == 2 { io.save_or_print never called }
 
   request = options.read_request() catch e { return cli.report(e) }
   run(request) catch stop {

@@ -9,12 +9,28 @@ import ./firing { Spark }
 import ./ranking
 import ./shake
 
-pub fn heading(engine: Engine) -> Text {
+// Returns the whole report, with up to `others` of the timings that weren't chosen.
+pub fn write(engine: Engine, timing: [CycleAngle], others: Size) -> Text {
+  var sections: List<Text> = [
+    heading(engine),
+    firing_section(timing),
+    others_section(engine.tops(), timing, others),
+    shake_section(engine),
+  ]
+  if engine.cam is some(cam) {
+    sections.push(cam_section(cam))
+    sections.push(chart_section(cam, timing))
+  }
+
+  sections.join("\n")
+}
+
+fn heading(engine: Engine) -> Text {
   count = engine.cylinders.size.with_noun("cylinder", "cylinders")
   "{printf.replace_control_chars(engine.name)}, {count}\n"
 }
 
-pub fn firing_section(timing: [CycleAngle]) -> Text {
+fn firing_section(timing: [CycleAngle]) -> Text {
   gaps = firing.gaps(timing)
   var text = "Firing order {summary(timing)}\n"
   text.add(table_row(["cylinder", "fires at", "then waits"]))
@@ -26,7 +42,7 @@ pub fn firing_section(timing: [CycleAngle]) -> Text {
 }
 
 // Lists up to `wanted` of the timings that weren't chosen.
-pub fn others_section(tops: [TurnAngle], chosen: [CycleAngle], wanted: Size) -> Text {
+fn others_section(tops: [TurnAngle], chosen: [CycleAngle], wanted: Size) -> Text {
   if tops.size == 1 { return "This crank allows no other order.\n" }
 
   count = if tops.size <= 40 { (1 << (tops.size - 1)).with_commas() } else { "2^{tops.size - 1}" }
@@ -50,7 +66,7 @@ fn order_hint(tops: [TurnAngle], timing: [CycleAngle]) -> Text {
   if order[0].has(0) { "" } else { " (use order {firing.order_text(order)})" }
 }
 
-pub fn shake_section(engine: Engine) -> Text {
+fn shake_section(engine: Engine) -> Text {
   model = shake.Model(engine)
   var text = "Leftover shake at {rpm_text(engine)}, where one piston alone pulls"
     + " {measure(model.one_piston())} N\n"
@@ -63,7 +79,7 @@ pub fn shake_section(engine: Engine) -> Text {
   text
 }
 
-pub fn cam_section(cam: Cam) -> Text {
+fn cam_section(cam: Cam) -> Text {
   advance_line = if advance_text(cam) is some(text) { "\n  {text}" } else { "" }
   """
     Valve timing, in degrees after a cylinder's own spark{advance_line}
@@ -86,7 +102,7 @@ fn opening_text(cam: Cam, valve: Valve) -> Text {
     + " duration {angles.show(cam.duration(valve))}, centerline {angles.show(cam.centerline(valve))}"
 }
 
-pub fn chart_section(cam: Cam, timing: [CycleAngle]) -> Text {
+fn chart_section(cam: Cam, timing: [CycleAngle]) -> Text {
   sparks_at = firing.sparks(timing).group_by(spark => spark.time)
   stops = chart.settings(cam, timing).chunks_by(setting => setting.time).map(stop => {
     time = stop[0].time
