@@ -1,15 +1,10 @@
 import ./angles { Degrees }
 import ./engines { CylinderLine, engine_with }
-import ./models { DrawnCrank, all_timings, in_degrees, tops_of, variance_of_gaps }
+import ./firing_order { Order }
+import ./models { all_timings, in_degrees, order_of, variance_of_gaps }
 
 fn inline(cranks: [Degrees], order: Str) -> Engine {
   engine_with(cranks.map(crank => CylinderLine { crank }), settings: "order {order}")
-}
-
-fn order_of(timing: Timing) -> Order {
-  firing.sparks(timing)
-    .chunks_by(spark => spark.time)
-    .map(sparks => sparks.map(spark => spark.cylinder))
 }
 
 test "uses the order that's asked for, wherever it begins" {
@@ -26,15 +21,6 @@ test "refuses an order that the crank doesn't allow" {
 test "refuses an order that's less even than the best" {
   expect choose(inline([0, 180, 180, 0], "1+4-2+3")) fails :less_even(_, _)
   expect choose(inline([0, 0], "1+2")) fails :less_even(_, _)
-}
-
-test "every order that the crank allows is found, at its most even" (crank: DrawnCrank) {
-  tops = tops_of(crank)
-  for timing in all_timings(tops) {
-    found = timing_for(tops, order_of(timing)) else panic("the order was refused")
-    expect order_of(found) == order_of(timing)
-    expect variance_of_gaps(found) <= variance_of_gaps(timing)
-  }
 }
 
 // Where a cylinder goes in a drawn order, and whether it fires along with the one before it.

@@ -1,9 +1,8 @@
 // Reads the text in which a teacher describes an engine. README.md gives the format.
 import ./angles { Degrees, TurnAngle, within_turn }
 import ./cam { Advance, Cam, CardAngle, Lobe, Tenths }
-import ./engine {
-  Amount, Cylinder, Engine, Name, Number, Order, Row, are_apart, can_turn, first_repeat,
-}
+import ./engine { Amount, Cylinder, Engine, Name, Number, Row, are_apart, can_turn, first_repeat }
+import ./firing_order { Order }
 
 // `line` is none if the mistake is in the description as a whole.
 pub data Mistake { line: Int?, message: Text }
@@ -88,7 +87,7 @@ fn Draft.finish(self) -> Engine {
   var order: Order? = none
   if @order is some((text, line)) {
     message = "the order has to name each cylinder once, as in 1-3-4-2"
-    order = parse_order(text, @cylinders.size) else fail Mistake { line, message }
+    order = firing_order.parse(text, @cylinders.size) else fail Mistake { line, message }
   }
 
   Engine {
@@ -123,23 +122,6 @@ fn Draft.cam(self) -> Cam? {
 
 fn parse_name(text: Str) -> Name {
   Name.of(text) else fail BadLine { message: "the name is missing (a # begins a comment)" }
-}
-
-fn parse_order(text: Str, cylinder_count: Size) -> Order? {
-  var order: Order = [], named = Set<Int>()
-  for step in text.split('-') {
-    var together = List<Size>()
-    for word in step.split('+') {
-      number = try word.trim().to_int()
-      if not (1 <= number <= cylinder_count) or named.has(number) { return none }
-      named.add(number)
-      together.push(number - 1)
-    }
-
-    order.push(together)
-  }
-
-  if named.size == cylinder_count { order } else { none }
 }
 
 // Reads fields such as "angle=45 crank=90 rod=150 row=2".

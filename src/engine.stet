@@ -2,6 +2,7 @@
 // turns clockwise. Time is the angle that the crank has turned since cylinder 1 was at its top.
 import ./angles { CycleAngle, TurnAngle, turn, within_turn }
 import ./cam { Cam }
+import ./firing_order { Order }
 
 // A length in millimeters, a mass in grams or a speed in turns a minute.
 pub type Amount = Number where it > 0
@@ -19,9 +20,6 @@ pub data Cylinder {
   rod: Amount,
   row: Row,
 }
-
-// A firing order. Each step has the indexes of the cylinders that fire together.
-pub type Order = List<List<Size>>
 
 pub data Engine {
   name: Name,

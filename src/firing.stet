@@ -8,7 +8,6 @@
 part proofs/firing
 
 import ./angles { CycleAngle, TurnAngle, cycle, turn }
-import ./engine { Order }
 
 // When each cylinder fires, by its index.
 pub type Timing = List<CycleAngle>
@@ -160,24 +159,4 @@ pub fn unevenness(timing: [CycleAngle]) -> Int {
 
   proof gaps_add_up(timing.sorted(), gaps(timing), timing.size)
   gaps(timing).sum(gap => gap * gap)
-}
-
-pub fn order_of(timing: [CycleAngle]) -> Order {
-  sparks(timing)
-    .chunks_by(spark => spark.time)
-    .map(together => together.map(spark => spark.cylinder))
-}
-
-// Writes a firing order as mechanics do, as in "1-3-4-2". A plus joins cylinders that fire
-// together.
-pub fn order_text(order: Order) -> Text {
-  var text = ""
-  for step, together in order {
-    for at, cylinder in together {
-      if at > 0 { text.push('+') } else if step > 0 { text.push('-') }
-      text.add_int(cylinder + 1)
-    }
-  }
-
-  text
 }

@@ -1,6 +1,10 @@
+import ./firing_order
 import ./models { DrawnCrank, all_timings, in_degrees, tops_of, variance_of_gaps }
 
-fn best_order(tops: [Int]) -> Text { order_text(order_of(most_even(in_degrees(tops)))) }
+fn best_order(tops: [Int]) -> Text {
+  firing_order.write(firing_order.as_fired(most_even(in_degrees(tops))))
+}
+
 fn best_gaps(tops: [Int]) -> List<Int> { gaps(most_even(in_degrees(tops))).map(gap => gap / 1000) }
 
 test "well-known engines get their well-known gaps" {

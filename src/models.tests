@@ -43,6 +43,12 @@ pub fn all_timings(tops: [TurnAngle]) -> List<List<CycleAngle>> {
   })
 }
 
+// The cylinders that fire at each time, from the earliest.
+pub fn order_of(timing: [CycleAngle]) -> List<List<Size>> {
+  cylinders = List.filled_by<Size>(timing.size, at => at)
+  Set.of(timing).keys().sorted().map(time => cylinders.filter(at => timing[at] == time))
+}
+
 // The gaps' variance times n^3, from its definition.
 pub fn variance_of_gaps(timing: [CycleAngle]) -> Int {
   var total = 0

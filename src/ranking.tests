@@ -1,3 +1,4 @@
+import ./firing_order
 import ./models { DrawnCrank, all_timings, in_degrees, tops_of, variance_of_gaps }
 
 type Wanted = Int where 1 <= it <= 300
@@ -14,7 +15,7 @@ test "lists the same timings as trying them all" (crank: DrawnCrank, wanted: Wan
 
 test "an inline six has its four even orders first" {
   listed = most_even_first(in_degrees([0, 120, 240, 240, 120, 0]), 4)
-  expect listed.map(timing => firing.order_text(firing.order_of(timing))).sorted()
+  expect listed.map(timing => firing_order.write(firing_order.as_fired(timing))).sorted()
     == ["1-2-3-6-5-4", "1-2-4-6-5-3", "1-5-3-6-2-4", "1-5-4-6-2-3"]
 }
 

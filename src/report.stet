@@ -6,6 +6,7 @@ import ./chart { Setting }
 import ./choice { Refusal }
 import ./engine { Engine }
 import ./firing { Spark }
+import ./firing_order
 import ./ranking
 import ./shake
 
@@ -60,10 +61,10 @@ fn others_section(tops: [TurnAngle], chosen: [CycleAngle], wanted: Size) -> Text
   text
 }
 
-// A timing is listed from cylinder 1, so this only speaks up if its order has to begin elsewhere.
+// This only speaks up if giving the order as it's listed would get another timing.
 fn order_hint(tops: [TurnAngle], timing: [CycleAngle]) -> Text {
-  order = choice.order_for(tops, timing)
-  if order[0].has(0) { "" } else { " (use order {firing.order_text(order)})" }
+  order = firing_order.rotation_needed(tops, timing) else return ""
+  " (use order {firing_order.write(order)})"
 }
 
 fn shake_section(engine: Engine) -> Text {
@@ -137,7 +138,7 @@ pub fn refusal_text(refusal: Refusal) -> Text {
 }
 
 pub fn summary(timing: [CycleAngle]) -> Text {
-  "{firing.order_text(firing.order_of(timing))}, {spacing_text(timing)}"
+  "{firing_order.write(firing_order.as_fired(timing))}, {spacing_text(timing)}"
 }
 
 // Gaps within a degree of each other come from rounded angles, such as a seventh of a turn. Other
