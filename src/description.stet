@@ -10,6 +10,9 @@ pub data Mistake { line: Int?, message: Text }
 // A mistake whose line the caller knows.
 data BadLine { message: Text }
 
+// A value and its line, for a check that has to wait until every line has been read.
+data AtLine<T> { value: T, line: Int }
+
 // What the lines so far have said.
 data Draft {
   name: Name = "Engine",
@@ -17,12 +20,11 @@ data Draft {
   piston_mass: Amount = 500,
   rpm: Amount = 3000,
   row_spacing: Amount = 100,
-  cylinders: List<Cylinder> = [],
-  cylinder_lines: List<Int> = [],
-  order: (Text, Int)? = none,  // with its line, to be read once the cylinders are known
+  cylinders: List<AtLine<Cylinder>> = [],
+  order: AtLine<Text>? = none,  // to be read once the cylinders are known
   intake: Lobe? = none,
   exhaust: Lobe? = none,
-  advance: (Advance, Int)? = none,  // with its line, to be checked once the cam is known
+  advance: AtLine<Advance>? = none,  // to be checked once the cam is known
   keywords: Set<Text> = Set(),
 }
 
@@ -52,13 +54,13 @@ fn Draft.read_line(edit self, content: Str, line: Int) {
     "piston" => @piston_mass = parse_amount(keyword, value)
     "rpm" => @rpm = parse_amount(keyword, value)
     "spacing" => @row_spacing = parse_amount(keyword, value)
-    "order" => @order = (value, line)
+    "order" => @order = AtLine { value, line }
     "intake" => @intake = parse_lobe(keyword, value)
     "exhaust" => @exhaust = parse_lobe(keyword, value)
-    "advance" => @advance = (parse_advance(value), line)
+    "advance" => @advance = AtLine { value: parse_advance(value), line }
     "cylinder" => {
-      @cylinders.push(parse_cylinder(value, @cylinders.size + 1))
-      @cylinder_lines.push(line)
+      cylinder = parse_cylinder(value, @cylinders.size + 1)
+      @cylinders.push(AtLine { value: cylinder, line })
     }
     else => fail unknown(
       keyword,
@@ -73,21 +75,23 @@ fn Draft.finish(self) -> Engine {
     fail Mistake { line: none, message: "there are no cylinders" }
   }
 
-  if @cylinders.find_where(cylinder => not can_turn(cylinder.rod, stroke)) is some(index) {
+  cylinders = @cylinders.map(cylinder => cylinder.value)
+  if cylinders.find_where(cylinder => not can_turn(cylinder.rod, stroke)) is some(index) {
     message = "the rod has to be longer than half the stroke, or the crank can't turn"
-    fail Mistake { line: @cylinder_lines[index], message }
+    fail Mistake { line: @cylinders[index].line, message }
   }
 
   // This comes before the order, which a line that was pasted twice spoils too.
-  if first_repeat(@cylinders) is some((earlier, later)) {
+  if first_repeat(cylinders) is some((earlier, later)) {
     message = "cylinder {later + 1} is in the same place as cylinder {earlier + 1}"
-    fail Mistake { line: @cylinder_lines[later], message }
+    fail Mistake { line: @cylinders[later].line, message }
   }
 
   var order: Order? = none
-  if @order is some((text, line)) {
+  if @order is some(asked) {
     message = "the order has to name each cylinder once, as in 1-3-4-2"
-    order = firing_order.parse(text, @cylinders.size) else fail Mistake { line, message }
+    order = firing_order.parse(asked.value, cylinders.size)
+      else fail Mistake { line: asked.line, message }
   }
 
   Engine {
@@ -96,7 +100,7 @@ fn Draft.finish(self) -> Engine {
     piston_mass: @piston_mass,
     rpm: @rpm,
     row_spacing: @row_spacing,
-    cylinders: @cylinders,
+    cylinders,
     order,
     cam: @cam(),
   }
@@ -104,19 +108,18 @@ fn Draft.finish(self) -> Engine {
 
 fn Draft.cam(self) -> Cam? {
   if @intake is none and @exhaust is none {
-    (_, line) = @advance else return none
-    fail Mistake { line, message: "advance needs a cam, with an intake line and an exhaust line" }
+    advance = @advance else return none
+    message = "advance needs a cam, with an intake line and an exhaust line"
+    fail Mistake { line: advance.line, message }
   }
 
   intake = @intake else fail Mistake { line: none, message: "the cam's intake line is missing" }
   exhaust = @exhaust else fail Mistake { line: none, message: "the cam's exhaust line is missing" }
   card = Cam { intake, exhaust }
-  (advance, line) = @advance else return card
-  card.with_advance(advance) catch open {
-    fail Mistake {
-      line,
-      message: "this advance would leave the {open.valve} valve open at the spark",
-    }
+  advance = @advance else return card
+  card.with_advance(advance.value) catch open {
+    message = "this advance would leave the {open.valve} valve open at the spark"
+    fail Mistake { line: advance.line, message }
   }
 }
 
