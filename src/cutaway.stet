@@ -74,13 +74,14 @@ fn slice_up(engine: Engine) -> List<Slice> {
   by_row.values().flat_map(slices => slices).sorted_by(slice => slice.row)
 }
 
+// The arm at which this cylinder would clear the slice's others. Two that point the same way need
+// no case of their own: no description has them, and the division would give infinity anyway.
 fn arm_to_join(engine: Engine, slice: Slice, cylinder: Cylinder) -> F64 {
   var arm = slice.arm
   for index in slice.cylinders {
     other = engine.cylinders[index]
     apart =
       min(within_turn(other.angle - cylinder.angle), within_turn(cylinder.angle - other.angle))
-    if apart == 0 { return F64.infinity() }
 
     // The bottom corners of the two walls are the first parts to touch.
     lowest_pin = half_width / (radians(apart) / 2).tan() + wall_overhang

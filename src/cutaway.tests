@@ -20,6 +20,12 @@ test "cylinders that would overlap are drawn apart" {
   expect sliced([(5, 1), (each(5.001, 20, 355), 1)]) == [[0], [1]]
 }
 
+test "so are two in the very same place, though no description can have them" {
+  single = engine_with([CylinderLine { rod: each(40.001, 150, 9223372036854775.807) }])
+  doubled = Engine { ..single, cylinders: single.cylinders + single.cylinders }
+  expect slice_up(doubled).map(slice => slice.cylinders) == [[0], [1]]
+}
+
 test "any engine can be drawn, with every cylinder in it once" (engine: Engine) {
   player = Player { start: 0, loop_seconds: 4 }
   (drawing, height) = draw(engine, engine.tops().map(top => top), player, 1000)
