@@ -3,6 +3,7 @@
 import markup
 import ./angles { CycleAngle, cycle }
 import ./strokes { phase_at }
+import ./svg { number }
 
 // `start` is the time in the first frame. A still picture has no `loop_seconds`.
 pub data Player { start: CycleAngle, loop_seconds: F64? }
@@ -84,16 +85,4 @@ fn smil_element(
   duration = loop_seconds * F64(rhythm.period) / F64(cycle)
   timing = "begin='{number(begin, 6)}s' dur='{number(duration, 6)}s' repeatCount='indefinite'"
   markup.any_html("<{opening} {timing}{rhythm.key_times()} values='{frames.join(";")}'/>")
-}
-
-pub fn number(value: F64, places: Int = 2) -> Text {
-  require value.is_finite(), 0 <= places <= 100
-
-  text = value.to_fixed(places).without_trailing_zeros()
-  if text == "-0" { "0" } else { text }
-}
-
-// Moves `inner` to a point, and resizes it.
-pub fn place(x: F64, y: F64, inner: Html, scale: F64 = 1) -> Html {
-  "<g transform='translate({number(x)} {number(y)}) scale({scale})'>{inner}</g>\n"
 }

@@ -28,5 +28,3 @@ test "a still picture has only its pose" {
   expect player.animate(:opacity, spin, turned => "{turned / 1000}", "").text()
     == "<g opacity='50'></g>"
 }
-
-expect number(100) == "100" and number(-0.001) == "0" and number(1.239) == "1.24"

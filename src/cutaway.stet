@@ -2,11 +2,12 @@
 import markup
 import vectors { Vec2, vec2 }
 import ./angles { CycleAngle, degree, radians, turn, within_turn }
-import ./animation { Player, Rhythm, number, place }
+import ./animation { Player, Rhythm }
 import ./cam { textbook }
 import ./cylinder_drawing { Drawing, full_height, half_width, wall_overhang }
 import ./engine { Cylinder, Engine, Row }
 import ./linkage { Linkage }
+import ./svg { number, place }
 
 // The description gives no bore. It's drawn equal to the stroke, or down to half of that where
 // neighbors need the room, which the drawing does by lengthening the crank's arm.

@@ -2,10 +2,12 @@
 // The bore is always 80 units, and the linkage is sized to suit.
 import markup
 import ./angles { CycleAngle, cycle, degree, half_turn, turn, within_cycle }
-import ./animation { Player, Rhythm, number }
+import ./animation { Player, Rhythm }
 import ./cam { Cam, Valve, full_lift }
 import ./linkage { Linkage }
-import ./strokes { Stroke }
+import ./palette { stroke_color }
+import ./strokes
+import ./svg { number }
 
 pub const half_width = 50.0  // to the outside of the cylinder's wall
 pub const wall_overhang = 10.0  // how far the wall goes below the piston pin's lowest point
@@ -17,19 +19,6 @@ const head_height = 68.0  // to the tops of the valves
 
 // The spark is drawn for longer than a real one lasts, or it would fall between two screen frames.
 const spark_length = 30 * degree
-
-pub table stroke_color(stroke: Stroke) -> Str {
-  :burn    => "#f2542d"
-  :expel   => "#7d7f87"
-  :draw_in => "#3aa7e0"
-  :squeeze => "#9b7bea"
-}
-
-// For marking when a valve is open. These have to stand out beside the strokes' colors.
-pub table valve_color(valve: Valve) -> Str {
-  :intake  => "#8ff0ff"
-  :exhaust => "#ffbe8a"
-}
 
 pub data Drawing { player: Player, linkage: Linkage, cam: Cam, fires_at: CycleAngle }
 

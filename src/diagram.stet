@@ -3,11 +3,12 @@
 import markup
 import vectors { Vec2, vec2 }
 import ./angles { cycle, degree, half_turn, radians, turn, within_turn }
-import ./animation { Player, Rhythm, number, place }
+import ./animation { Player, Rhythm }
 import ./cam { Cam, Valve }
-import ./cylinder_drawing { stroke_color, valve_color }
-import ./report
+import ./palette { stroke_color, valve_color }
 import ./strokes { Stroke }
+import ./svg { number, place }
+import ./wording
 
 pub const width = 540.0
 pub const height = 386.0
@@ -59,7 +60,7 @@ pub fn draw(cam: Cam, player: Player) -> Html {
 
 // It goes between the title and the overlap, since the ends' labels can fill either side below.
 fn advance_label(cam: Cam) -> Html {
-  text = report.advance_text(cam) else return ""
+  text = wording.advance_text(cam) else return ""
   "<text class='middle' x='{width / 2}' y='29' font-size='15'>{text}</text>"
 }
 

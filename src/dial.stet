@@ -2,8 +2,9 @@
 import markup
 import vectors { Vec2 }
 import ./angles { degree, turn }
-import ./animation { Player, Rhythm, number, place }
-import ./report { measure }
+import ./animation { Player, Rhythm }
+import ./svg { number, place }
+import ./wording { measure }
 
 pub const size = 294.0
 const radius = 100.0  // also the length of the arrow's shape

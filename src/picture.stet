@@ -2,14 +2,15 @@
 // With a cam, the strip makes room for the valve timing diagram.
 import markup
 import ./angles { CycleAngle }
-import ./animation { Player, number, place }
+import ./animation { Player }
 import ./cutaway
 import ./diagram
 import ./dial { Dial }
 import ./engine { Engine }
-import ./report
 import ./shake
 import ./strip
+import ./svg { number, place }
+import ./wording
 
 const shapes: Html = embed "shapes.svg"
 
@@ -36,7 +37,7 @@ pub fn draw(engine: Engine, timing: [CycleAngle], player: Player) -> Text {
     place(margin, footer_y, footer),
   ]
 
-  svg: Html = """
+  whole: Html = """
     <svg xmlns='http://www.w3.org/2000/svg' role='img' style='background: #111823'
      viewBox='0 0 {width} {number(footer_y + footer_height + margin)}'>
     <title>{engine.name}</title>
@@ -44,7 +45,7 @@ pub fn draw(engine: Engine, timing: [CycleAngle], player: Player) -> Text {
     {Html.join(parts)}</svg>
 
     """
-  svg.xml()
+  whole.xml()
 }
 
 // Returns the drawing and its height.
@@ -61,7 +62,7 @@ fn strip_and_diagram(engine: Engine, timing: [CycleAngle], player: Player) -> (H
 }
 
 fn heading(engine: Engine, timing: [CycleAngle]) -> Html {
-  order = "Firing order {report.summary(timing)}"
+  order = "Firing order {wording.summary(timing)}"
   name_size = fitted(engine.name, 30, widest_letter)
   order_size = fitted(order, 18, average_letter)
   """
@@ -87,7 +88,7 @@ fn dials(engine: Engine, player: Player) -> Html {
     color: "#5fe3a1",
     peak: peak.force,
     yardstick: model.one_piston(),
-    yardstick_label: "one piston at {report.rpm_text(engine)}",
+    yardstick_label: "one piston at {wording.rpm_text(engine)}",
     spike_width,
   }.draw(player, time => model.at(time).force)
 

@@ -1,7 +1,7 @@
 // The text that the command prints.
 import printf
 import ./angles { CycleAngle, TurnAngle }
-import ./cam { Cam, Valve, to_angle }
+import ./cam { Cam, Valve }
 import ./chart { Setting }
 import ./choice { Refusal }
 import ./engine { Engine }
@@ -9,6 +9,7 @@ import ./firing { Spark }
 import ./firing_order
 import ./ranking
 import ./shake
+import ./wording { advance_text, measure, rpm_text, summary }
 
 // Returns the whole report, with up to `others` of the timings that weren't chosen.
 pub fn write(engine: Engine, timing: [CycleAngle], others: Size) -> Text {
@@ -91,13 +92,6 @@ fn cam_section(cam: Cam) -> Text {
     """
 }
 
-pub fn advance_text(cam: Cam) -> Text? {
-  if cam.advance == 0 { return none }
-
-  verb = if cam.advance > 0 { "advanced" } else { "retarded" }
-  "Cam {verb} {angles.show(to_angle(cam.advance).abs())}"
-}
-
 fn opening_text(cam: Cam, valve: Valve) -> Text {
   "opens at {angles.show(cam.opens_at(valve))} and closes at {angles.show(cam.closes_at(valve))}:"
     + " duration {angles.show(cam.duration(valve))}, centerline {angles.show(cam.centerline(valve))}"
@@ -124,35 +118,11 @@ fn to_set(stop: [Setting], valve: Valve) -> Text {
   if numbers.is_empty() { "{valve} none" } else { "{valve} {numbers.join(" ")}" }
 }
 
-pub fn rpm_text(engine: Engine) -> Text {
-  "{engine.rpm.text().without_trailing_zeros().with_commas()} rpm"
-}
-
-pub fn measure(value: F64) -> Text { value.to_fixed(1).with_commas() }
-
 pub fn refusal_text(refusal: Refusal) -> Text {
   match refusal {
     :impossible(best) => "this crank can't fire in that order. Try {summary(best)}"
     :less_even(asked, best) => "{summary(asked)}, is less even than {summary(best)}"
   }
-}
-
-pub fn summary(timing: [CycleAngle]) -> Text {
-  "{firing_order.write(firing_order.as_fired(timing))}, {spacing_text(timing)}"
-}
-
-// Gaps within a degree of each other come from rounded angles, such as a seventh of a turn. Other
-// uneven gaps are listed in full, since two timings may differ in nothing else.
-fn spacing_text(timing: [CycleAngle]) -> Text {
-  gaps = firing.gaps(timing)
-  sorted = gaps.sorted()
-  (shortest, longest) = (sorted[0], sorted[sorted.size - 1])
-  if shortest == longest { return "evenly every {angles.show(shortest)}" }
-  if longest - shortest < angles.degree {
-    return "almost evenly, every {angles.show(shortest)} to {angles.show(longest)}"
-  }
-
-  "with gaps of {gaps.map(gap => angles.show(gap)).join(" ")}"
 }
 
 fn table_row(cells: [Text]) -> Text { cells.map(cell => " " + cell.pad_start(11)).join("") + "\n" }

@@ -3,11 +3,12 @@
 // strokes.
 import markup
 import ./angles { CycleAngle, cycle, half_turn, within_cycle }
-import ./animation { Player, Rhythm, number, place }
+import ./animation { Player, Rhythm }
 import ./cam { Cam, Valve }
-import ./cylinder_drawing { stroke_color, valve_color }
 import ./firing
+import ./palette { stroke_color, valve_color }
 import ./strokes { Stroke }
+import ./svg { number, place }
 
 const left = 84.0  // room for the lanes' names
 const right = 34.0
