@@ -7,7 +7,7 @@ import ./animation { Player, Rhythm }
 import ./cam { Cam, Valve }
 import ./palette { stroke_color, valve_color }
 import ./strokes { Stroke }
-import ./svg { number, place }
+import ./svg { number, place, titled_card }
 import ./wording
 
 pub const width = 540.0
@@ -49,8 +49,7 @@ pub fn draw(cam: Cam, player: Player) -> Html {
   face.add(place(0, -start_radius, "<use href='#burst'/>"))
   face.add(pointer(player))
   """
-    <rect class='card' width='{width}' height='{height}' rx='12'/>
-    <text class='title' x='18' y='29'>Valve timing</text>{advance_label(cam)}
+    {titled_card("Valve timing", width, height)}{advance_label(cam)}
     <rect x='{width - 32}' y='17' width='14' height='14' rx='3' fill='{overlap_color}'/>
     <text class='end' x='{width - 39}' y='29' font-size='15'>overlap {angles.show(cam.overlap())}</text>
     {place(width / 2, center_y, face)}

@@ -3,7 +3,7 @@ import markup
 import vectors { Vec2 }
 import ./angles { degree, turn }
 import ./animation { Player, Rhythm }
-import ./svg { number, place }
+import ./svg { number, place, titled_card }
 import ./wording { measure }
 
 pub const size = 294.0
@@ -42,8 +42,7 @@ pub fn Dial.draw(self, player: Player, vector_at: fn(Int) -> Vec2<F64>) -> Html 
     <circle r='4'/></g>
     """
   """
-    <rect class='card' width='{size}' height='{size}' rx='12'/>
-    <text class='title' x='18' y='29'>{@title}</text>
+    {titled_card(@title, size, size)}
     <text class='end' x='{size - 18}' y='29' font-size='15'>up to {measure(@peak)} {@unit}</text>
     {place(size / 2, 152, face)}
     <text class='dim middle' x='{size / 2}' y='279' font-size='13'>ring: {@yardstick_label}</text>

@@ -8,7 +8,7 @@ import ./cam { Cam, Valve }
 import ./firing
 import ./palette { stroke_color, valve_color }
 import ./strokes { Stroke }
-import ./svg { number, place }
+import ./svg { number, place, titled_card }
 
 const left = 84.0  // room for the lanes' names
 const right = 34.0
@@ -24,14 +24,46 @@ const digit_width = 8.0
 // Returns the drawing and its height.
 pub fn draw(timing: [CycleAngle], cam: Cam?, player: Player, width: F64) -> (Html, F64) {
   span = width - left - right
-  lane_height = strokes_height + if cam is none { 0 } else { valves_height }
+  (chart, height) = if cam is some(given) {
+    chart_with_valves(timing, given, player, span)
+  } else {
+    draw_chart(timing, player, span, strokes_height, fires_at => stroke_lane(fires_at, span))
+  }
+
+  drawing: Html = """
+    {titled_card("Two turns of the crank", width, height)}
+    <text class='dim' x='18' y='{sparks_y + 5}' font-size='13'>sparks</text>
+    {legend(width - right)}{place(left, 0, chart)}
+    """
+  (drawing, height)
+}
+
+fn chart_with_valves(timing: [CycleAngle], cam: Cam, player: Player, span: F64) -> (Html, F64) {
+  (chart, chart_height) = draw_chart(
+    timing,
+    player,
+    span,
+    strokes_height + valves_height,
+    fires_at => "{stroke_lane(fires_at, span)}{valve_lane(cam, fires_at, span)}",
+  )
+  height = chart_height + key_height
+  ("{chart}{place(0, height - 14, valve_key())}", height)
+}
+
+// Returns the lanes with their axis and cursor, and how far down they reach. `draw_lane` draws the
+// lane of a cylinder that fires at a given time.
+fn draw_chart(
+  timing: [CycleAngle],
+  player: Player,
+  span: F64,
+  lane_height: F64,
+  draw_lane: fn(CycleAngle) -> Html,
+) -> (Html, F64) {
   bottom = lanes_y + lane_height * F64(timing.size)
   var chart = spark_lane(timing, span)
   for at, spark in firing.sparks(timing) {
     name: Html = "<text class='end' x='-14' y='14' font-size='14'>{spark.cylinder + 1}</text>"
-    var lane = stroke_lane(spark.time, span)
-    if cam is some(given) { lane.add(valve_lane(given, spark.time, span)) }
-    chart.add(place(0, lanes_y + lane_height * F64(at), "{name}{lane}"))
+    chart.add(place(0, lanes_y + lane_height * F64(at), "{name}{draw_lane(spark.time)}"))
   }
 
   for time in 0..=cycle by half_turn {
@@ -48,19 +80,7 @@ pub fn draw(timing: [CycleAngle], cam: Cam?, player: Player, width: F64) -> (Htm
     )
   )
 
-  var height = bottom + axis_height
-  if cam is not none {
-    height += key_height
-    chart.add(place(0, height - 14, valve_key()))
-  }
-
-  drawing: Html = """
-    <rect class='card' width='{width}' height='{height}' rx='12'/>
-    <text class='title' x='18' y='29'>Two turns of the crank</text>
-    <text class='dim' x='18' y='{sparks_y + 5}' font-size='13'>sparks</text>
-    {legend(width - right)}{place(left, 0, chart)}
-    """
-  (drawing, height)
+  (chart, bottom + axis_height)
 }
 
 fn x_of(time: Int, span: F64) -> F64 { span * F64(time) / F64(cycle) }
@@ -83,10 +103,7 @@ fn spark_lane(timing: [CycleAngle], span: F64) -> Html {
 fn stroke_lane(fires_at: CycleAngle, span: F64) -> Html {
   var lane: Html = ""
   for bar in bars(fires_at) {
-    x = number(x_of(bar.from, span))
-    width = number(x_of(bar.to - bar.from, span))
-    color = stroke_color(bar.stroke)
-    lane.add("<rect x='{x}' width='{width}' y='1' height='{strokes_height - 2}' fill='{color}'/>")
+    lane.add(draw_bar(bar.from, bar.to, span, 1, strokes_height - 2, stroke_color(bar.stroke)))
   }
 
   "{lane}{place(x_of(fires_at, span), strokes_height / 2, "<use href='#burst'/>")}"
@@ -98,14 +115,17 @@ fn valve_lane(cam: Cam, fires_at: CycleAngle, span: F64) -> Html {
   for at, valve in Valve.all {
     y = strokes_height + valve_height * F64(at)
     for (from, to) in pieces(fires_at + cam.opens_at(valve), cam.duration(valve)) {
-      x = number(x_of(from, span))
-      width = number(x_of(to - from, span))
-      color = valve_color(valve)
-      lane.add("<rect x='{x}' width='{width}' y='{y}' height='{valve_height - 1}' fill='{color}'/>")
+      lane.add(draw_bar(from, to, span, y, valve_height - 1, valve_color(valve)))
     }
   }
 
   lane
+}
+
+fn draw_bar(from: Int, to: Int, span: F64, y: F64, height: F64, color: Str) -> Html {
+  x = number(x_of(from, span))
+  width = number(x_of(to - from, span))
+  "<rect x='{x}' width='{width}' y='{y}' height='{height}' fill='{color}'/>"
 }
 
 data Bar { stroke: Stroke, from: Int, to: Int }
