@@ -1,10 +1,9 @@
 #!/usr/bin/env python3
 """Checks the numbers in the built program's report against test/textbook.py."""
-import os
 import re
-import subprocess
 
 from engines import DESCRIPTIONS
+from program import firing_table, report_for, sparks_in
 from textbook import Engine, degrees_text, unevenness
 
 
@@ -13,12 +12,11 @@ def number(text):
 
 
 def check_firing(report, engine):
-    rows = [tuple(map(float, row))
-            for row in re.findall(r"^ +(\d+) +([\d.]+)° +([\d.]+)°$", report, re.MULTILINE)]
-    assert sorted(row[0] for row in rows) == list(range(1, len(engine.cylinders) + 1))
-    times = [time for _, time, _ in rows]
+    rows = firing_table(report)
+    assert sorted(row.cylinder for row in rows) == list(range(1, len(engine.cylinders) + 1))
+    times = [row.time for row in rows]
     for (cylinder, time, wait), next_time in zip(rows, times[1:] + [720]):
-        assert round(time - engine.top(engine.cylinders[int(cylinder) - 1]), 3) % 360 == 0
+        assert round(time - engine.top(engine.cylinders[cylinder - 1]), 3) % 360 == 0
         assert round(time + wait, 3) == next_time
 
     # Swapping the two turns changes nothing, so each way to fire is among the timings twice.
@@ -86,16 +84,14 @@ def chart_lines(engine, sparks):
 
 
 def check_cam(report, engine):
-    sparks = {int(cylinder): float(time)
-              for cylinder, time in re.findall(r"^ +(\d+) +([\d.]+)° ", report, re.MULTILINE)}
+    sparks = sparks_in(report)
     expected = ["", *cam_lines(engine), "", *chart_lines(engine, sparks)] if engine.card else []
     assert report.partition("all, with counterweights")[2].splitlines()[1:] == expected
 
 
 for text in DESCRIPTIONS:
     print(text, flush=True)
-    printed = subprocess.run([os.environ["PROGRAM"], "-"], input=text, encoding="utf-8",
-                             stdout=subprocess.PIPE, check=True).stdout
+    printed = report_for(text)
     check_firing(printed, Engine(text))
     check_shake(printed, Engine(text))
     check_cam(printed, Engine(text))

@@ -5,12 +5,11 @@ It looks between key frames too, and knows nothing of the program but its classe
 """
 import cmath
 import math
-import os
 import re
-import subprocess
 from itertools import permutations
 
 from engines import DESCRIPTIONS
+from program import report_for, sparks_in
 from textbook import Engine, degrees_text, toward, unevenness
 from viewer import Picture, Shapes, numbers
 
@@ -26,12 +25,8 @@ def look(picture, degrees):
 
 
 def draw(description, *options):
-    report = subprocess.run(
-        [os.environ["PROGRAM"], "-", "-o", "out.svg", "--seconds", str(SECONDS), *options],
-        input=description, encoding="utf-8", stdout=subprocess.PIPE, check=True).stdout
-    sparks = {int(cylinder): float(time)
-              for cylinder, time in re.findall(r"^ +(\d+) +([\d.]+)° ", report, re.MULTILINE)}
-    return Picture("out.svg"), sparks
+    report = report_for(description, "-o", "out.svg", "--seconds", str(SECONDS), *options)
+    return Picture("out.svg"), sparks_in(report)
 
 
 def parts_of(screen, number):
