@@ -6,6 +6,7 @@ It looks between key frames too, and knows nothing of the program but its classe
 import cmath
 import math
 import re
+from collections import namedtuple
 from itertools import permutations
 
 from engines import DESCRIPTIONS
@@ -19,6 +20,9 @@ SECONDS = 3.7
 STROKES = ["burn", "expel", "draw in", "squeeze"]
 FLOWS = {"intake": "draw in", "exhaust": "expel"}
 
+# What's on screen at a time, which is in degrees after cylinder 1 fires.
+Frame = namedtuple("Frame", "time screen")
+
 
 def look(picture, degrees):
     return picture.at(degrees / 720 * SECONDS)
@@ -27,6 +31,24 @@ def look(picture, degrees):
 def draw(description, *options):
     report = report_for(description, "-o", "out.svg", "--seconds", str(SECONDS), *options)
     return Picture("out.svg"), sparks_in(report)
+
+
+def loop_frames(picture, times):
+    return [Frame(time % 720, look(picture, time)) for time in times]
+
+
+def still_frames(description, times):
+    return [Frame(time % 720, look(draw(description, "--still", f"{time:.3f}")[0], 0)) for time in times]
+
+
+def around_spikes(engine):
+    return [time + offset for time in engine.spikes() for offset in (-0.83, 0, 0.21)]
+
+
+def around_valve_events(engine, fires_at):
+    """A cam's valves open and close between the usual key frames, and are nearest the piston at its top."""
+    return [fires_at + phase + side for valve in engine.card
+            for phase in (*engine.openings[valve], 360) for side in (-0.003, 0.003)]
 
 
 def parts_of(screen, number):
@@ -76,11 +98,12 @@ def spark_brightness(parts):
     return parts.one("#spark", "path").opacity
 
 
-def check_sparks(picture, frames, times, number, cylinder, fires_at, exhaust_opens):
-    views = [parts_of(screen, number) for screen in frames]
+def check_sparks(picture, lap, number, cylinder, fires_at, exhaust_opens):
+    """This counts how often the spark lights up, so `lap` has to go once around the loop, in order."""
+    views = [parts_of(frame.screen, number) for frame in lap]
     is_lit = [spark_brightness(parts) > 0 for parts in views]
-    assert sum(is_lit[at] and not is_lit[at - 1] for at in range(len(frames))) == 1
-    for time, parts, lit in zip(times, views, is_lit):
+    assert sum(is_lit[at] and not is_lit[at - 1] for at in range(len(lap))) == 1
+    for (time, _), parts, lit in zip(lap, views, is_lit):
         # The spark lingers on screen, and an advanced exhaust valve may open meanwhile.
         shut = ["intake"] if exhaust_opens < (time - fires_at) % 720 < 30 else ["intake", "exhaust"]
         assert not lit or max(valve_drop(parts, name) for name in shut) < 1e-9
@@ -190,9 +213,9 @@ def read_valve_key(screen, engine):
     return key
 
 
-def check_strip(frames, times, engine, sparks, legend):
+def check_strip(frames, engine, sparks, legend):
     """Reads the strip by its own axis and lane names, and compares it with the cylinders' sparks."""
-    screen = panel(frames[0], "Two turns of the crank")
+    screen = panel(frames[0].screen, "Two turns of the crank")
     top, bottom = (corner.imag for corner in screen.one("cursor").corners)
     key = read_valve_key(screen, engine)
     texts = Shapes(text for text in screen.named("text")
@@ -210,8 +233,8 @@ def check_strip(frames, times, engine, sparks, legend):
                                                 for x, time in zip(xs, expected))
 
     assert all(abs(text.anchor.real - x_of(float(text.text[:-1]))) < 0.02 for text in axis)
-    for time, frame in zip(times, frames):
-        assert all(abs(corner.real - x_of(time)) < 0.02 for corner in frame.one("cursor").corners)
+    for time, shown in frames:
+        assert all(abs(corner.real - x_of(time)) < 0.02 for corner in shown.one("cursor").corners)
 
     order = sorted(sparks, key=lambda number: (sparks[number], number))
     names = sorted((text for text in texts if text.anchor.real < left), key=lambda text: text.anchor.imag)
@@ -222,7 +245,7 @@ def check_strip(frames, times, engine, sparks, legend):
     for number, y in zip(order, lanes):
         assert has_sparks(y, [sparks[number]]), "a lane's spark is at the wrong time"
         edges = [sparks[number] + 180 * at + side for at in range(4) for side in (-0.05, 0.05)]
-        for time in times + edges:
+        for time in [frame.time for frame in frames] + edges:
             if key and abs(math.remainder(time - sparks[number], 180)) < 0.01:
                 continue  # A cam's frames come nearer a stroke's edge than the strip is rounded to.
             color = screen.rectangle_at(complex(x_of(time % 720), y)).fill
@@ -255,13 +278,13 @@ def check_heading(screen, sparks):
     assert screen.named("text")[1].text.startswith(f"Firing order {order}, ")
 
 
-def check_dial(frames, times, title, unit, vector_at, yardstick):
+def check_dial(frames, title, unit, vector_at, yardstick):
     """`vector_at` a time is what the dial should show, and `yardstick` what its ring stands for."""
-    face = panel(frames[0], title)
+    face = panel(frames[0].screen, title)
     center = face.one("ring").center
     radius = abs(face.one("rule").corners[0] - center)
     peak = max(abs(vector_at(at / 4)) for at in range(1440))
-    peak = max(peak, *(abs(vector_at(time)) for time in times))
+    peak = max(peak, *(abs(vector_at(frame.time)) for frame in frames))
     full_scale = max(peak, yardstick)
 
     [label] = [text.text for text in face.named("text") if text.text.startswith("up to ")]
@@ -274,8 +297,8 @@ def check_dial(frames, times, title, unit, vector_at, yardstick):
 
     trace = face.one("polyline").corners
     assert all(is_at(point, 360 * at / (len(trace) - 1), 0.001) for at, point in enumerate(trace))
-    for time, frame in zip(times, frames):
-        [arrow] = [each for each in frame.named("arrow") if each.origin == center]
+    for time, screen in frames:
+        [arrow] = [each for each in screen.named("arrow") if each.origin == center]
         tip = max(arrow.corners, key=lambda corner: abs(corner - center))
         assert is_at(tip, time, 0.02), f"the {title} arrow is wrong"
 
@@ -332,9 +355,9 @@ def check_advance_label(face, engine):
         assert label.anchor.imag + 5 < face.saying("top").anchor.imag - 15
 
 
-def check_diagram(frames, times, engine, legend):
-    face = panel(frames[0], "Valve timing")
-    key = read_valve_key(frames[0], engine)
+def check_diagram(frames, engine, legend):
+    face = panel(frames[0].screen, "Valve timing")
+    key = read_valve_key(frames[0].screen, engine)
     disc = face.named("circle")[0]
     center, radius = disc.center, disc.size("r")
     for word, direction in ("top", 0), ("bottom", 180):
@@ -362,11 +385,11 @@ def check_diagram(frames, times, engine, legend):
         assert tip == center and spans(edge, center, engine.openings["intake"][0], engine.openings["exhaust"][1])
 
     # The pointer turns with cylinder 1's crank pin, and is on an arc just when that valve is open.
-    for time, frame in zip(times, frames):
-        pin, bead = parts_of(frame, 1).one("pin"), frame.one("bead")
+    for time, screen in frames:
+        pin, bead = parts_of(screen, 1).one("pin"), screen.one("bead")
         turned = (pin.center - pin.origin) / toward(engine.cylinders[0]["angle"])
         assert abs(cmath.phase((bead.origin - center) / toward(0) / turned)) < 0.001, "the pointer is wrong"
-        assert runs_between(frame.one("needle"), center, bead.origin, 0.02)
+        assert runs_between(screen.one("needle"), center, bead.origin, 0.02)
         for name, opening in engine.openings.items():
             if all(abs(time - end) > 5 for end in opening):
                 is_on_arc = any(map(bead.covers, arc_in(key[name])))
@@ -387,6 +410,29 @@ def check_layout(picture, screen, cylinders):
             "two parts overlap"
 
 
+def check_motion(frames, number, fires_at, engine, legend):
+    cylinder = engine.cylinders[number - 1]
+    length = rod_length(parts_of(frames[0].screen, number))
+    for time, screen in frames:
+        parts, phase = parts_of(screen, number), time - fires_at
+        assert abs(rod_length(parts) - length) < 1e-9, "the rod changed length"
+        check_linkage(parts, cylinder, engine.stroke, engine.start + time)
+        check_gas(parts, cylinder, phase, legend)
+        check_valves(parts, engine, phase, legend)
+
+
+def check_loop(picture, description):
+    """The loop has no jump in it, but for the marks that go back to the start of the cycle.
+
+    A still is the same as that moment of the loop.
+    """
+    [still] = still_frames(description, [517.3])
+    for first, second in ((look(picture, 0.001), look(picture, 719.999)),
+                          (look(picture, still.time), still.screen)):
+        for one, other in zip(first, second, strict=True):
+            assert one.names & {"cursor", "bead"} or abs(one.center - other.center) < 0.5
+
+
 def check(description):
     engine = Engine(description)
     cylinders = engine.cylinders
@@ -394,57 +440,30 @@ def check(description):
     assert sorted(sparks) == list(range(1, len(cylinders) + 1))
     assert unevenness(sparks.values()) == min(map(unevenness, engine.timings()))
 
-    times = [0.3 + 7.2 * at for at in range(100)]
-    frames = [look(picture, time) for time in times]
+    # Most rules are checked on a lap of the loop, at its awkward moments, and on stills too.
+    lap = loop_frames(picture, [0.3 + 7.2 * at for at in range(100)])
+    last_fires_at = sparks[len(cylinders)]
+    valve_events = around_valve_events(engine, last_fires_at)
+    frames = (lap + loop_frames(picture, around_spikes(engine) + valve_events)
+              + still_frames(description, [517.3, -100.7, last_fires_at + 5.3, *valve_events]))
+
+    screen = lap[0].screen
+    legend = read_legend(screen)
+    check_layout(picture, screen, cylinders)
+    check_heading(screen, sparks)
+    check_labels(screen, cylinders)
+    check_strip(frames, engine, sparks, legend)
     for number, cylinder in enumerate(cylinders, 1):
-        check_sparks(picture, frames, times, number, cylinder, sparks[number], engine.openings["exhaust"][0])
-
-    for time in engine.spikes():
-        for near in time - 0.83, time, time + 0.21:
-            times.append(near % 720)
-            frames.append(look(picture, near))
-
-    # A cam's valves open and close between the usual key frames, and are nearest the piston at its top.
-    edges = [sparks[len(sparks)] + phase + side for valve in engine.card
-             for phase in (*engine.openings[valve], 360) for side in (-0.003, 0.003)]
-    for time in edges:
-        times.append(time % 720)
-        frames.append(look(picture, time))
-
-    # The same rules hold for a still picture.
-    for time in 517.3, -100.7, sparks[len(sparks)] + 5.3, *edges:
-        still, _ = draw(description, "--still", f"{time:.3f}")
-        times.append(time % 720)
-        frames.append(look(still, 0))
-
-    legend = read_legend(frames[0])
-    check_layout(picture, frames[0], cylinders)
-    check_heading(frames[0], sparks)
-    check_labels(frames[0], cylinders)
-    check_strip(frames, times, engine, sparks, legend)
-    for number, cylinder in enumerate(cylinders, 1):
+        check_sparks(picture, lap, number, cylinder, sparks[number], engine.openings["exhaust"][0])
         check_full_lift(picture, number, sparks[number], engine, legend)
-        length = rod_length(parts_of(frames[0], number))
-        for time, screen in zip(times, frames):
-            parts, phase = parts_of(screen, number), time - sparks[number]
-            assert abs(rod_length(parts) - length) < 1e-9, "the rod changed length"
-            check_linkage(parts, cylinder, engine.stroke, engine.start + time)
-            check_gas(parts, cylinder, phase, legend)
-            check_valves(parts, engine, phase, legend)
+        check_motion(frames, number, sparks[number], engine, legend)
 
     one_piston = abs(engine.push(cylinders[0], 0))
-    check_dial(frames, times, "Shake", "N", engine.force, one_piston)
-    check_dial(frames, times, "Rocking", "Nm", engine.rocking, one_piston * engine.spacing / 1000)
+    check_dial(frames, "Shake", "N", engine.force, one_piston)
+    check_dial(frames, "Rocking", "Nm", engine.rocking, one_piston * engine.spacing / 1000)
     if engine.card:
-        check_diagram(frames, times, engine, legend)
-
-    # The loop has no jump in it, but for the marks that go back to the start of the cycle. A still is
-    # the same as that moment of the loop.
-    still, _ = draw(description, "--still", "517.3")
-    for first, second in ((look(picture, 0.001), look(picture, 719.999)),
-                          (look(picture, 517.3), look(still, 0))):
-        for one, other in zip(first, second, strict=True):
-            assert one.names & {"cursor", "bead"} or abs(one.center - other.center) < 0.5
+        check_diagram(frames, engine, legend)
+    check_loop(picture, description)
 
 
 for text in DESCRIPTIONS:
