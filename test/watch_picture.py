@@ -20,6 +20,17 @@ SECONDS = 3.7
 STROKES = ["burn", "expel", "draw in", "squeeze"]
 FLOWS = {"intake": "draw in", "exhaust": "expel"}
 
+# Distances in the picture's own units.
+TEXT_MIDDLE = 5  # above the line that a text is set on
+SWATCH_GAP = 14  # from a text to a point in the swatch beside it
+VALVE_LINES = {"intake": 13, "exhaust": 19}  # below the middle of a lane's strokes
+LANE_REACH = 8  # how far above or below its lane's middle a spark may be
+GAP_LABEL_WIDTH = 55.5  # about that of a long label, such as 29.999°
+STRIP_ROUNDING = 0.02  # the strip's positions are rounded to hundredths
+
+# How many degrees to each side of a bar's end to look, which is more than it's rounded by.
+BESIDE_EDGE = 0.05
+
 # What's on screen at a time, which is in degrees after cylinder 1 fires.
 Frame = namedtuple("Frame", "time screen")
 
@@ -134,9 +145,14 @@ def stroke_at(phase):
     return STROKES[int(phase % 720 // 180)]
 
 
+def swatch_color(screen, text, side=-1):
+    """The color of the swatch just before a text, or just after it if `side` is 1."""
+    return screen.rectangle_at(screen.saying(text).anchor + complex(side * SWATCH_GAP, -TEXT_MIDDLE)).fill
+
+
 def read_legend(screen):
-    """Returns each stroke's color, from the swatch just before its name."""
-    legend = {name: screen.rectangle_at(screen.saying(name).anchor - 14 - 5j).fill for name in STROKES}
+    """Returns each stroke's color."""
+    legend = {name: swatch_color(screen, name) for name in STROKES}
     assert len({tuple(color) for color in legend.values()}) == 4, "two strokes look alike"
     return legend
 
@@ -206,70 +222,101 @@ def panel(screen, title):
 
 
 def read_valve_key(screen, engine):
-    """Returns each valve's color, from the swatch just before its name."""
-    key = {name: screen.rectangle_at(screen.saying(f"{name} open").anchor - 14 - 5j).fill
-           for name in engine.card}
+    """Returns each valve's color. Without a cam, there are none."""
+    key = {name: swatch_color(screen, f"{name} open") for name in engine.card}
     assert len({tuple(color) for color in [*key.values(), *read_legend(screen).values()]}) == 4 + len(key)
     return key
 
 
-def check_strip(frames, engine, sparks, legend):
-    """Reads the strip by its own axis and lane names, and compares it with the cylinders' sparks."""
-    screen = panel(frames[0].screen, "Two turns of the crank")
-    top, bottom = (corner.imag for corner in screen.one("cursor").corners)
-    key = read_valve_key(screen, engine)
-    texts = Shapes(text for text in screen.named("text")
-                   if text.anchor.imag > top and text.text not in [f"{name} open" for name in key])
-    axis = Shapes(text for text in texts if text.anchor.imag > bottom)
-    left, right = (axis.saying(text).anchor.real for text in ("0°", "720°"))
+class Strip:
+    """The firing strip, read by its own axis and lane names."""
 
-    def x_of(time):
-        return left + (right - left) * time / 720
+    def __init__(self, screen, engine):
+        self.shapes = panel(screen, "Two turns of the crank")
+        self.key = read_valve_key(screen, engine)
 
-    def has_sparks(y, expected):
-        xs = sorted(burst.origin.real for burst in screen.named("#burst")
-                    if abs(burst.origin.imag - y) < 8)
-        return len(xs) == len(expected) and all(abs(x - x_of(time)) < 0.02
-                                                for x, time in zip(xs, expected))
+        # The cursor spans the lanes. The title and the legend are above it, and the axis below.
+        top, bottom = (corner.imag for corner in self.shapes.one("cursor").corners)
+        key_texts = [f"{name} open" for name in self.key]
+        texts = [text for text in self.shapes.named("text")
+                 if text.anchor.imag > top and text.text not in key_texts]
+        self.axis = Shapes(text for text in texts if text.anchor.imag > bottom)
+        self.left, self.right = (self.axis.saying(text).anchor.real for text in ("0°", "720°"))
 
-    assert all(abs(text.anchor.real - x_of(float(text.text[:-1]))) < 0.02 for text in axis)
-    for time, shown in frames:
-        assert all(abs(corner.real - x_of(time)) < 0.02 for corner in shown.one("cursor").corners)
+        names = sorted((text for text in texts if text.anchor.real < self.left),
+                       key=lambda text: text.anchor.imag)
+        self.lane_names = [name.text for name in names]
+        self.lane_middles = {name.text: name.anchor.imag - TEXT_MIDDLE for name in names}
+        self.gap_labels = [text for text in texts if text.anchor.real > self.left
+                           and text.anchor.imag < self.lane_middles["sparks"]]
 
-    order = sorted(sparks, key=lambda number: (sparks[number], number))
-    names = sorted((text for text in texts if text.anchor.real < left), key=lambda text: text.anchor.imag)
-    assert [name.text for name in names] == ["sparks", *map(str, order)], "a lane has the wrong name"
-    assert len(screen.named("#burst")) == 2 * len(sparks)
+    def x_of(self, time):
+        return self.left + (self.right - self.left) * time / 720
 
-    top_lane, *lanes = (name.anchor.imag - 5 for name in names)
-    for number, y in zip(order, lanes):
-        assert has_sparks(y, [sparks[number]]), "a lane's spark is at the wrong time"
-        edges = [sparks[number] + 180 * at + side for at in range(4) for side in (-0.05, 0.05)]
-        for time in [frame.time for frame in frames] + edges:
-            if key and abs(math.remainder(time - sparks[number], 180)) < 0.01:
-                continue  # A cam's frames come nearer a stroke's edge than the strip is rounded to.
-            color = screen.rectangle_at(complex(x_of(time % 720), y)).fill
-            assert color == legend[stroke_at(time - sparks[number])], "a lane shows the wrong stroke"
+    def is_at(self, point, time):
+        return abs(point.real - self.x_of(time)) < STRIP_ROUNDING
 
-        # A cam's valves each have a line under the strokes.
-        edges = [sparks[number] + phase + side for name in key
-                 for phase in engine.openings[name] for side in (-0.05, 0.05)]
-        for name, below in zip(sorted(key, reverse=True), (13, 19)):
-            for time in edges + [sparks[number] + 0.05 + 7.2 * at for at in range(100)]:
-                color = screen.rectangle_at(complex(x_of(time % 720), y + below)).fill
-                assert (color == key[name]) == engine.is_open(name, time - sparks[number]), \
-                    f"a lane is wrong about the {name} valve"
+    def color_at(self, lane, time, below=0):
+        point = complex(self.x_of(time % 720), self.lane_middles[lane] + below)
+        return self.shapes.rectangle_at(point).fill
 
-    # Along the top, any gap that's wide enough is labeled at its middle.
-    starts = [sparks[number] for number in order]
-    assert has_sparks(top_lane, starts), "the top lane's sparks are at the wrong times"
-    labels = [text for text in texts if text.anchor.real > left and text.anchor.imag < top_lane]
+    def has_sparks(self, lane, times):
+        bursts = sorted((burst.origin for burst in self.shapes.named("#burst")
+                         if abs(burst.origin.imag - self.lane_middles[lane]) < LANE_REACH),
+                        key=lambda point: point.real)
+        return len(bursts) == len(times) and all(map(self.is_at, bursts, times))
+
+
+def beside_edges(fires_at, phases):
+    return [fires_at + phase + side for phase in phases for side in (-BESIDE_EDGE, BESIDE_EDGE)]
+
+
+def check_axis(strip, frames):
+    assert all(strip.is_at(text.anchor, float(text.text.removesuffix("°"))) for text in strip.axis)
+    for time, screen in frames:
+        assert all(strip.is_at(corner, time) for corner in screen.one("cursor").corners)
+
+
+def check_stroke_bars(strip, lane, fires_at, frames, legend):
+    for time in [frame.time for frame in frames] + beside_edges(fires_at, (0, 180, 360, 540)):
+        if strip.key and abs(math.remainder(time - fires_at, 180)) < 0.01:
+            continue  # A cam's frames come nearer a stroke's edge than the strip is rounded to.
+        assert strip.color_at(lane, time) == legend[stroke_at(time - fires_at)], "a lane shows the wrong stroke"
+
+
+def check_valve_bars(strip, lane, fires_at, engine):
+    """A cam's valves each have a line under the strokes."""
+    edges = beside_edges(fires_at, [phase for name in strip.key for phase in engine.openings[name]])
+    for name, color in strip.key.items():
+        for time in edges + [fires_at + BESIDE_EDGE + 7.2 * at for at in range(100)]:
+            has_bar = strip.color_at(lane, time, below=VALVE_LINES[name]) == color
+            assert has_bar == engine.is_open(name, time - fires_at), f"a lane is wrong about the {name} valve"
+
+
+def check_gaps(strip, starts):
+    """The top lane has every spark, and any gap that's wide enough is labeled at its middle."""
+    assert strip.has_sparks("sparks", starts), "the top lane's sparks are at the wrong times"
     for start, end in zip(starts, starts[1:] + [720]):
-        within = [label for label in labels if x_of(start) < label.anchor.real < x_of(end)]
-        assert len(within) == 1 or (x_of(end) - x_of(start) < 55.5 and not within)
+        left, right = strip.x_of(start), strip.x_of(end)
+        within = [label for label in strip.gap_labels if left < label.anchor.real < right]
+        assert len(within) == 1 or (right - left < GAP_LABEL_WIDTH and not within)
         for label in within:
             assert label.text == degrees_text(end - start), "a gap has the wrong label"
-            assert abs(label.anchor.real - x_of((start + end) / 2)) < 0.02
+            assert strip.is_at(label.anchor, (start + end) / 2)
+
+
+def check_strip(frames, engine, sparks, legend):
+    strip = Strip(frames[0].screen, engine)
+    order = sorted(sparks, key=lambda number: (sparks[number], number))
+    assert strip.lane_names == ["sparks", *map(str, order)], "a lane has the wrong name"
+    assert len(strip.shapes.named("#burst")) == 2 * len(sparks)
+    check_axis(strip, frames)
+    check_gaps(strip, [sparks[number] for number in order])
+    for number in order:
+        lane, fires_at = str(number), sparks[number]
+        assert strip.has_sparks(lane, [fires_at]), "a lane's spark is at the wrong time"
+        check_stroke_bars(strip, lane, fires_at, frames, legend)
+        check_valve_bars(strip, lane, fires_at, engine)
 
 
 def check_heading(screen, sparks):
@@ -377,8 +424,7 @@ def check_diagram(frames, engine, legend):
     check_card_labels(face, engine, {name: arc_in(key[name]) for name in key})
     check_advance_label(face, engine)
 
-    label = face.saying(f"overlap {degrees_text(engine.overlap())}")
-    color = face.rectangle_at(label.anchor + 14 - 5j).fill
+    color = swatch_color(face, f"overlap {degrees_text(engine.overlap())}", side=1)
     wedges = [shape.corners for shape in face.named("polyline") if shape.fill == color]
     assert len(wedges) == (engine.overlap() > 0)
     for tip, *edge in wedges:
