@@ -18,7 +18,7 @@
 
 ## Other rules that a user would notice
 ### The firing order
-- Times are degrees after cylinder 1 fires. Two timings that only swap the turns count as one.
+- Two timings that only swap the turns count as one.
 - Evenness is compared exactly, so a difference that only comes from rounded angles counts as less
   even. Gaps that are within a degree of each other are reported as "almost evenly". The chosen
   order needn't have the shortest longest gap.
@@ -31,10 +31,10 @@
   the crank pin itself, so a radial has no master rod.
 - The shake has one decimal. One line of the report shows what's left after ideal counterweights,
   which cancel the part of each piston's force that turns with its pin.
-- Peaks are sampled every quarter of a degree. A rod that's barely longer than half the stroke makes
-  a sharp spike, and then samples can be as close as a thousandth of a degree, and the arrows' key
-  frames as close as a hundredth. Between key frames, an arrow can be off by a few hundredths of its
-  dial's radius.
+- Peaks are sampled every quarter of a degree, and are missed by at most one part in ten thousand. A
+  rod that's barely longer than half the stroke makes a sharp spike, so then samples can be as close
+  as a thousandth of a degree, and the arrows' key frames as close as a hundredth. Between key
+  frames, an arrow can be off by a few hundredths of its dial's radius.
 - A dial's edge is the larger of its peak and its dashed ring, so a tiny shake looks tiny.
 
 ### The cam
@@ -50,13 +50,16 @@
   numbers include the advance, and a negative one is worded by its side, so an intake with
   `opens=-16` reads "16° after top".
 
-### The cutaway
+### The picture
 - Rods are drawn to scale with the stroke. The bore isn't given, and is drawn to fit. Cylinders of
   one row that would still overlap are drawn in separate slices.
-- A valve is never drawn into its piston.
 - A spark stays on screen for about 30° after the top, so that it can be seen. The gas glows
   meanwhile, and an exhaust valve that's advanced far enough begins to open. In the loop, the gas
   fades to the next stroke's color over a stroke's last 10°, except before the spark.
+- The name is drawn whole, on one line, and gets smaller once it's over 40 characters. Each character
+  is allowed 1.2 times the font's size, which is enough for a W or an Œ in DejaVu Sans Bold. A long
+  name that's wider than that on average, such as a row of Щ or ‰, can still run off the edge. One of
+  several hundred characters is too small to read.
 
 ### Mistakes and options
 - Zeros after a number's last allowed decimal are ignored, so a cam may say 28.50 but not 28.55.
